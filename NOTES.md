@@ -1,0 +1,18 @@
+# Notes
+
+## Open questions about the spec
+- **Which estimator?** The spec asks for weighted clusters that allow for big patches being easier to hit. That's read as Thompson's (1990) Horvitz-Thompson estimator, with a starting sample drawn without replacement.
+- **What does an incomplete result hold?** It lists the units that are still needed. Once the starting sample is measured, it also has a provisional estimate, which treats each open patch as if it ended where the measuring did. That one may be biased.
+- **May neighbors be one-way?** No. A patch's chance of being hit couldn't then be worked out from what was measured, so such lists are refused.
+
+## Rules that must always hold
+1. I'm never asked for the same unit twice.
+2. I'm only asked for a unit that's in the starting sample, or next to one that met the threshold.
+3. A unit below the threshold counts toward my estimate only if it was in the starting sample, and no unit counts twice.
+4. My result is called complete exactly when the starting sample is measured and every patch that was found is enclosed.
+5. I'm never asked for more units than my budget allows.
+6. Averaged over all starting samples, the estimate is the true total, and the squared standard error is the estimate's true variance.
+7. If my random numbers are fair, every starting sample is equally likely.
+
+## Other rules
+- A unit that's listed as its own neighbor, or a neighbor that's listed twice, is accepted and changes nothing.
