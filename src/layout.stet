@@ -1,0 +1,107 @@
+// The units of a population, and which of them are neighbors.
+//
+// Being neighbors is always mutual. The estimate depends on that, since it supposes that hitting
+// any unit of a patch uncovers all of it.
+
+// Units are numbered from 0.
+pub type Unit = Int
+
+// What two cells of a grid have to share to be neighbors.
+pub type Contact = sides | sides_or_corners
+
+// Lines and grids work out their neighbors when asked, so their size costs no memory.
+type Shape = line(reach: Size) | grid(Grid) | linked(Map<Unit, Set<Unit>>)
+
+type Grid { columns: Size, rows: Size, contact: Contact }
+
+pub type Layout { pub readonly unit_count: Size, shape: Shape }
+
+pub type LayoutError = no_such_unit(Unit) | one_way(from: Unit, to: Unit) | too_many_cells
+
+pub LayoutError is Shown {
+  fn text(self) -> Text {
+    match self {
+      :no_such_unit(unit) => "the layout has no unit {unit}"
+      :one_way(from, to) => "unit {from} lists {to} as a neighbor, but {to} doesn't list {from}"
+      :too_many_cells => "a grid can have at most 2^56 cells"
+    }
+  }
+}
+
+// Units in a row, such as the records of a file. Those at most `reach` apart are neighbors.
+pub fn Layout.line(unit_count: Size, reach: Size = 1) -> Layout {
+  Layout { unit_count, shape: :line(reach) }
+}
+
+// A rectangle of cells, each of which is the unit `row * columns + column`.
+pub fn Layout.grid(columns: Size, rows: Size, contact: Contact = :sides) -> Layout
+    fails LayoutError {
+  cells = columns.checked_mul(rows) else fail :too_many_cells
+  unit_count = Size.of(cells) else fail :too_many_cells
+  Layout { unit_count, shape: :grid(Grid { columns, rows, contact }) }
+}
+
+// Any layout, from its pairs of neighbors. A pair only has to be given one way round.
+pub fn Layout.from_pairs(unit_count: Size, pairs: [(Unit, Unit)]) -> Layout fails LayoutError {
+  var links = Map<Unit, Set<Unit>>()
+  for (a, b) in pairs {
+    if not (0 <= a < unit_count) { fail :no_such_unit(a) }
+    if not (0 <= b < unit_count) { fail :no_such_unit(b) }
+    if a == b { continue }
+    links.get_or_insert(a, Set()).add(b)
+    links.get_or_insert(b, Set()).add(a)
+  }
+
+  Layout { unit_count, shape: :linked(links) }
+}
+
+// Any layout, from a list of neighbors for each unit. A neighbor that doesn't list the unit back is
+// refused, since there's no telling which of the two lists is wrong.
+pub fn Layout.from_lists(neighbors: [List<Unit>]) -> Layout fails LayoutError {
+  var pairs = Set<(Unit, Unit)>()
+  for unit, others in neighbors {
+    for other in others { pairs.add((unit, other)) }
+  }
+
+  layout = Layout.from_pairs(neighbors.size, pairs.keys())
+  for (from, to) in pairs {
+    if not pairs.has((to, from)) { fail :one_way(from, to) }
+  }
+
+  layout
+}
+
+pub fn Layout.has(self, unit: Unit) -> Bool { 0 <= unit < @unit_count }
+
+pub fn Layout.neighbors(self, unit: Unit) -> List<Unit> {
+  require @has(unit)
+
+  match @shape {
+    :line(reach) => {
+      var found = List<Unit>()
+      for other in max(unit - reach, 0)..min(unit + reach + 1, @unit_count) {
+        if other != unit { found.push(other) }
+      }
+
+      found
+    }
+    :grid(grid) => grid.neighbors(unit)
+    :linked(links) => if links.get(unit) is some(others) { others.keys() } else { [] }
+  }
+}
+
+fn Grid.neighbors(self, cell: Unit) -> List<Unit> {
+  own_row = cell / @columns
+  own_column = cell % @columns
+  var found = List<Unit>()
+  for row in max(own_row - 1, 0)..min(own_row + 2, @rows) {
+    for column in max(own_column - 1, 0)..min(own_column + 2, @columns) {
+      steps = (row - own_row).abs() + (column - own_column).abs()
+      if steps == 1 or (steps == 2 and @contact is :sides_or_corners) {
+        found.push(row * @columns + column)
+      }
+    }
+  }
+
+  found
+}
