@@ -1,10 +1,147 @@
 // Adaptive cluster sampling, which estimates the total of something rare and patchy.
+//
+// A survey asks for a random starting sample of units, and then for the neighbors of every hit,
+// which is a unit whose value meets the threshold. The caller does the measuring.
 
 pub module
 
-import ./src/layout
+import ./src/draw
+import ./src/layout as layouts
 
-pub type Unit = layout.Unit
-pub type Layout = layout.Layout
-pub type Contact = layout.Contact
-pub type LayoutError = layout.LayoutError
+pub type Unit = layouts.Unit
+pub type Layout = layouts.Layout
+pub type Contact = layouts.Contact
+pub type LayoutError = layouts.LayoutError
+pub type BadRandomNumber = draw.BadRandomNumber
+
+pub data Plan {
+  threshold: F64,        // A unit is a hit if its value is at least this.
+  budget: Size? = none,  // The most units to request, counting the starting sample.
+}
+
+pub type PlanError =
+  | sample_too_small
+  | sample_too_large
+  | budget_too_small
+  | threshold_is_nan
+  | no_such_unit(Unit)
+  | repeated_unit(Unit)
+
+pub PlanError is Shown {
+  fn text(self) -> Text {
+    match self {
+      :sample_too_small => "a standard error needs a starting sample of at least 2 units"
+      :sample_too_large => "the starting sample is larger than the population"
+      :budget_too_small => "the budget doesn't cover the starting sample"
+      :threshold_is_nan => "the threshold isn't a number"
+      :no_such_unit(unit) => "the layout has no unit {unit}"
+      :repeated_unit(unit) => "unit {unit} is in the starting sample twice"
+    }
+  }
+}
+
+pub type RecordError = not_requested(Unit) | already_recorded(Unit) | not_finite(Unit)
+
+pub RecordError is Shown {
+  fn text(self) -> Text {
+    match self {
+      :not_requested(unit) => "unit {unit} hasn't been requested"
+      :already_recorded(unit) => "unit {unit} already has a value"
+      :not_finite(unit) => "the value for unit {unit} isn't finite"
+    }
+  }
+}
+
+// How far a unit that the survey needs has got.
+type Status = queued | awaited | measured(F64)
+
+pub type Survey {
+  layout: Layout,
+  pub readonly plan: Plan,
+  pub readonly starting_sample: List<Unit>,
+  pub readonly request_count: Size,
+
+  // Each unit that's needed, in the order that it's requested.
+  statuses: Map<Unit, Status>,
+}
+
+// Starts a survey by drawing `sample_size` different units. `random_below(n)` has to return each of
+// 0 to n - 1 with the same chance.
+pub fn Survey.draw<E>(
+  take layout: Layout,
+  sample_size: Size,
+  plan: Plan,
+  random_below: fn(Int) -> Int fails E,
+) -> Survey fails E | PlanError | BadRandomNumber {
+  if sample_size > layout.unit_count { fail PlanError.sample_too_large }
+  sample = draw.without_replacement(layout.unit_count, sample_size, random_below)
+  Survey.from_sample(layout, sample.keys(), plan)
+}
+
+// Starts a survey from a sample that was drawn earlier. Unless that was a simple random sample, the
+// estimate will be biased.
+pub fn Survey.from_sample(take layout: Layout, sample: [Unit], plan: Plan) -> Survey
+    fails PlanError {
+  if plan.threshold.is_nan() { fail :threshold_is_nan }
+  if sample.size < min(2, layout.unit_count) { fail :sample_too_small }
+  if plan.budget is some(budget) and budget < sample.size { fail :budget_too_small }
+
+  var statuses = Map<Unit, Status>()
+  for unit in sample {
+    if not layout.has(unit) { fail :no_such_unit(unit) }
+    if statuses.has(unit) { fail :repeated_unit(unit) }
+    statuses[unit] = :queued
+  }
+
+  Survey { layout, plan, starting_sample: sample, request_count: 0, statuses }
+}
+
+// Returns the next unit to measure, and charges it to the budget. Several may be awaited at once.
+// Returns none if the budget is spent, or if no more are needed until another value is recorded.
+pub fn Survey.request(edit self) -> Unit? {
+  if @request_count == @statuses.size or @plan.budget == @request_count { return none }
+  unit = @statuses.key_at(@request_count)
+  @statuses[unit] = :awaited
+  @request_count += 1
+  unit
+}
+
+// Records the value of a unit that was requested. If it's a hit, its neighbors are needed too.
+pub fn Survey.record(edit self, unit: Unit, value: F64) fails RecordError {
+  match @statuses.get(unit) {
+    none | some(:queued) => fail :not_requested(unit)
+    some(:measured(_)) => fail :already_recorded(unit)
+    some(:awaited) => {}
+  }
+
+  if not value.is_finite() { fail :not_finite(unit) }
+  @statuses[unit] = :measured(value)
+  if value >= @plan.threshold { enqueue(edit @statuses, @layout.neighbors(unit)) }
+}
+
+fn enqueue(edit statuses: Map<Unit, Status>, units: [Unit]) {
+  for unit in units {
+    if not statuses.has(unit) { statuses[unit] = :queued }
+  }
+}
+
+// Requests, measures and records units until there's none to request. If it fails, the unit that it
+// was on stays awaited, and only `record` can supply its value.
+pub fn Survey.run<E>(edit self, measure: fn(Unit) -> F64 fails E) fails E | RecordError {
+  while @request() is some(unit) { @record(unit, measure(unit)) }
+}
+
+// Allows this many requests in all, or any number for none. It never lowers the budget.
+pub fn Survey.raise_budget_to(edit self, budget: Size?) {
+  current = @plan.budget else return
+  @plan.budget = if budget is some(wanted) { max(current, wanted) } else { none }
+}
+
+// The units that have been requested and have no value yet.
+pub fn Survey.awaited(self) -> List<Unit> {
+  @statuses.keys().filter(unit => @statuses.get(unit) is some(:awaited))
+}
+
+pub fn Survey.value_of(self, unit: Unit) -> F64? {
+  if @statuses.get(unit) is some(:measured(value)) { value } else { none }
+}

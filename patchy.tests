@@ -1,0 +1,108 @@
+import random
+
+// Units 1 to 3 and unit 6 are the patches.
+const records: List<F64> = [0.0, 5.0, 9.0, 7.0, 4.0, 0.0, 8.0, 1.0, 0.0, 2.0]
+
+fn survey_of_records(sample: [Unit], budget: Size? = none) -> Survey {
+  Survey.from_sample(Layout.line(records.size), sample, Plan { threshold: 5.0, budget })
+}
+
+// Runs a survey, and returns the units that it asked for.
+fn requests_of(edit survey: Survey, values: [F64]) -> List<Unit> {
+  var requests = List<Unit>()
+  survey.run(unit => {
+    requests.push(unit)
+    values[unit]
+  })
+
+  requests
+}
+
+test "without a hit, only the starting sample is requested" {
+  var survey = survey_of_records([4, 9, 0])
+  expect requests_of(edit survey, records) == [4, 9, 0]
+}
+
+test "a value that equals the threshold is a hit, and its patch is followed to its border" {
+  var survey = survey_of_records([1, 9])
+  expect requests_of(edit survey, records) == [1, 9, 0, 2, 3, 4]
+}
+
+test "a patch that's hit twice is requested once" {
+  var survey = survey_of_records([3, 1, 4])
+  expect requests_of(edit survey, records) == [3, 1, 4, 2, 0]
+}
+
+test "several units can be awaited, and recorded in any order" {
+  var survey = survey_of_records([9, 6])
+  expect survey.request() == 9 and survey.request() == 6 and survey.request() is none
+  survey.record(6, 8.0)
+  expect survey.request() == 5
+  expect survey.awaited() == [9, 5]
+  expect survey.value_of(6) == 8.0 and survey.value_of(9) is none
+}
+
+test "requests stop at the budget, and go on when it's raised" {
+  var survey = survey_of_records([1, 9], budget: 3)
+  expect requests_of(edit survey, records) == [1, 9, 0]
+  survey.raise_budget_to(1)
+  expect survey.plan.budget == 3 and survey.request() is none
+  survey.raise_budget_to(4)
+  expect requests_of(edit survey, records) == [2]
+  survey.raise_budget_to(none)
+  survey.raise_budget_to(5)
+  expect requests_of(edit survey, records) == [3, 4]
+}
+
+test "a value is refused unless it's awaited and finite" {
+  var survey = survey_of_records([1, 9])
+  expect survey.request() == 1
+  expect survey.record(9, 2.0) fails :not_requested(9)
+  expect survey.record(-1, 2.0) fails :not_requested(-1)
+  expect survey.record(1, each(F64.nan(), F64.infinity())) fails :not_finite(1)
+  survey.record(1, 5.0)
+  expect survey.record(1, 6.0) fails :already_recorded(1)
+  expect survey.value_of(1) == 5.0
+}
+
+data ProbeBroke {}
+
+test "a unit whose measuring failed stays awaited, and isn't requested again" {
+  var survey = survey_of_records([9, 6, 0])
+  expect survey.run(unit => if unit == 6 {
+    fail ProbeBroke {}
+  } else {
+    records[unit]
+  }) fails ProbeBroke {}
+
+  expect requests_of(edit survey, records) == [0]
+  expect survey.awaited() == [6]
+  survey.record(6, 8.0)
+  expect requests_of(edit survey, records) == [5, 7]
+}
+
+test "a plan that can't give an estimate is refused" {
+  expect survey_of_records([1]) fails PlanError.sample_too_small
+  expect survey_of_records([1, 10]) fails PlanError.no_such_unit(10)
+  expect survey_of_records([1, 2, 1]) fails PlanError.repeated_unit(1)
+  expect survey_of_records([1, 2, 3], budget: 2) fails PlanError.budget_too_small
+  expect Survey.draw(
+    Layout.line(3),
+    4,
+    Plan { threshold: 1.0 },
+    _ => 0,
+  ) fails PlanError.sample_too_large
+  expect Survey.draw(
+    Layout.line(3),
+    2,
+    Plan { threshold: F64.nan() },
+    _ => 0,
+  ) fails PlanError.threshold_is_nan
+}
+
+test "the sample that's drawn is requested first" (seed: u32) {
+  var rng = random.new(seed)
+  var survey = Survey.draw(Layout.line(10), 4, Plan { threshold: 5.0 }, n => rng.below(n))
+  requests = requests_of(edit survey, records)
+  expect requests[..4] == survey.starting_sample
+}
