@@ -5,7 +5,9 @@
 
 pub module
 
+import math
 import ./src/draw
+import ./src/estimate
 import ./src/layout as layouts
 
 pub type Unit = layouts.Unit
@@ -13,10 +15,25 @@ pub type Layout = layouts.Layout
 pub type Contact = layouts.Contact
 pub type LayoutError = layouts.LayoutError
 pub type BadRandomNumber = draw.BadRandomNumber
+pub type Cluster = estimate.Cluster
+pub type Estimate = estimate.Estimate
+pub type Overflow = estimate.Overflow
 
 pub data Plan {
   threshold: F64,        // A unit is a hit if its value is at least this.
   budget: Size? = none,  // The most units to request, counting the starting sample.
+}
+
+// A result is complete once the starting sample is measured and every patch is enclosed.
+pub type Outcome = complete(Estimate) | incomplete(Shortfall)
+
+pub data Shortfall {
+  // The units that are needed and have no value. Measuring them may lead to more.
+  unmeasured: List<Unit>,
+
+  // This treats each open patch as if it ended where the measuring did, so it may be biased either
+  // way. It's none until the starting sample is measured.
+  provisional: Estimate?,
 }
 
 pub type PlanError =
@@ -144,4 +161,49 @@ pub fn Survey.awaited(self) -> List<Unit> {
 
 pub fn Survey.value_of(self, unit: Unit) -> F64? {
   if @statuses.get(unit) is some(:measured(value)) { value } else { none }
+}
+
+// Whether a unit has been measured, and met the threshold.
+pub fn Survey.is_hit(self, unit: Unit) -> Bool {
+  @value_of(unit) is some(value) and value >= @plan.threshold
+}
+
+// What the values so far say about the total. The survey can go on afterward.
+pub fn Survey.outcome(self) -> Outcome fails Overflow {
+  unmeasured = @statuses.keys().filter(unit => @value_of(unit) is none)
+  if @starting_sample.any(unit => @value_of(unit) is none) {
+    return :incomplete(Shortfall { unmeasured, provisional: none })
+  }
+
+  found = estimate.from_clusters(@clusters(), @layout.unit_count, @starting_sample.size)
+  if unmeasured.is_empty() { return :complete(found) }
+  :incomplete(Shortfall { unmeasured, provisional: found })
+}
+
+// The clusters that the starting sample landed in. Any other bordering unit is left out, because
+// its chance of being requested depends on patches that may not have been found.
+fn Survey.clusters(self) -> List<Cluster> {
+  var clusters = List<Cluster>(), counted = Set<Unit>()
+  for start in @starting_sample {
+    if not counted.add(start) { continue }
+    units: List<Unit> = if @is_hit(start) { @patch_around(start, edit counted) } else { [start] }
+    values = units.map(unit => @value_of(unit) else panic("a cluster's units are all measured"))
+    clusters.push(Cluster { units, total: math.exact_sum(values) })
+  }
+
+  clusters
+}
+
+// Returns `start` and the hits that are connected to it, and adds those to `counted`.
+fn Survey.patch_around(self, start: Unit, edit counted: Set<Unit>) -> List<Unit> {
+  var patch: List<Unit> = [start], explored = 0
+  while explored < patch.size {
+    for neighbor in @layout.neighbors(patch[explored]) {
+      if @is_hit(neighbor) and counted.add(neighbor) { patch.push(neighbor) }
+    }
+
+    explored += 1
+  }
+
+  patch
 }

@@ -106,3 +106,52 @@ test "the sample that's drawn is requested first" (seed: u32) {
   requests = requests_of(edit survey, records)
   expect requests[..4] == survey.starting_sample
 }
+
+fn outcome_of_records(sample: [Unit], budget: Size? = none) -> Outcome {
+  var survey = survey_of_records(sample, budget)
+  survey.run(unit => records[unit])
+  survey.outcome()
+}
+
+test "a bordering unit that wasn't in the starting sample doesn't count" {
+  :complete(found) = outcome_of_records([2, 8]) else panic("it should be complete")
+  expect found.clusters
+    == [Cluster { units: [2, 1, 3], total: 21.0 }, Cluster { units: [8], total: 0.0 }]
+
+  // Of the 45 possible samples, 24 hit the patch.
+  expect found.total.is_near(21.0 * 45.0 / 24.0, 1e-12)
+}
+
+test "a bordering unit that was in the starting sample counts by itself" {
+  :complete(found) = outcome_of_records([2, 4]) else panic("it should be complete")
+  expect found.clusters[1] == Cluster { units: [4], total: 4.0 }
+  expect found.total.is_near(21.0 * 45.0 / 24.0 + 4.0 * 45.0 / 9.0, 1e-12)
+}
+
+test "a budget that's just enough gives a complete result, and one less doesn't" {
+  :complete(found) = outcome_of_records([1, 9], budget: 6) else panic("it should be complete")
+  expect outcome_of_records([1, 9], budget: 5)
+    == :incomplete(Shortfall { unmeasured: [4], provisional: found })
+}
+
+test "a provisional estimate has the part of an open patch that was measured" {
+  :incomplete(shortfall) = outcome_of_records([1, 8], budget: 4) else panic("a patch is open")
+  expect shortfall.unmeasured == [3]
+  found = shortfall.provisional else panic("the starting sample is measured")
+  expect found.total.is_near(14.0 * 45.0 / 17.0, 1e-12)
+}
+
+test "there's no estimate until the starting sample is measured" {
+  var survey = survey_of_records([9, 0])
+  expect survey.request() == 9 and survey.request() == 0
+  survey.record(0, 0.0)
+  expect survey.outcome() == :incomplete(Shortfall { unmeasured: [9], provisional: none })
+}
+
+test "a population too small for two starting units can be measured whole" {
+  size = each(0, 1)
+  var survey = Survey.draw(Layout.line(size), size, Plan { threshold: 1.0 }, _ => 0)
+  survey.run(_ => 3.0)
+  :complete(found) = survey.outcome() else panic("it should be complete")
+  expect found.total == 3.0 * F64(size) and found.standard_error == 0.0
+}
