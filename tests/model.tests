@@ -1,0 +1,111 @@
+// Takes a survey through any order of requests, answers and budget raises, as several crews would.
+// After each step, it's compared with a slow model that's written from the spec.
+import patchy { Layout, Outcome, Plan, Survey }
+
+const side = 4
+const cell_count = side * side
+const cells = List.filled_by(cell_count, cell => cell)
+const threshold = 2
+
+type Cell = Int where 0 <= it < cell_count
+type Value = Int where 0 <= it <= 3
+type Step = request | answer(u8) | record(Cell) | raise_budget | run
+
+type Model {
+  values: [Value; cell_count],
+  starting: List<Int>,
+  budget: Size,
+  requested: List<Int> = [],
+  measured: List<Int> = [],
+}
+
+fn touch(a: Int, b: Int) -> Bool {
+  (a / side - b / side).abs() + (a % side - b % side).abs() == 1
+}
+
+fn Model.is_hit(self, cell: Int) -> Bool { @measured.has(cell) and @values[cell] >= threshold }
+
+fn Model.needed(self) -> List<Int> {
+  cells.filter(cell => @starting.has(cell) or cells.any(hit => @is_hit(hit) and touch(hit, cell)))
+}
+
+fn Model.awaited(self) -> List<Int> { @requested.filter(cell => not @measured.has(cell)) }
+
+fn Model.may_request(self) -> List<Int> {
+  @needed().filter(cell => @requested.size < @budget and not @requested.has(cell))
+}
+
+fn Model.request(edit self, cell: Int) {
+  expect @may_request().has(cell)
+  @requested.push(cell)
+}
+
+fn Model.expect_outcome(self, outcome: Outcome) {
+  unmeasured = @needed().filter(cell => not @measured.has(cell))
+  expect (outcome is :complete(_)) == unmeasured.is_empty()
+  estimate = match outcome {
+    :complete(found) => some(found)
+    :incomplete(shortfall) => {
+      expect shortfall.unmeasured.sorted() == unmeasured
+      shortfall.provisional
+    }
+  }
+
+  expect (estimate is not none) == @starting.all(cell => @measured.has(cell))
+  if estimate is some(found) {
+    counted = found.clusters.flat_map(cluster => cluster.units).sorted()
+    expect counted == cells.filter(cell => @starting.has(cell) or @is_hit(cell))
+  }
+}
+
+fn take_step(edit survey: Survey, edit model: Model, step: Step) {
+  awaited = model.awaited()
+  match step {
+    :request => match survey.request() {
+      some(cell) => model.request(cell)
+      none => expect model.may_request().is_empty()
+    }
+    :answer(pick) => if not awaited.is_empty() {
+      take_step(edit survey, edit model, :record(awaited[Int(pick) % awaited.size]))
+    }
+    :record(cell) => if awaited.has(cell) {
+      survey.record(cell, F64(model.values[cell]))
+      model.measured.push(cell)
+    } else if model.measured.has(cell) {
+      expect survey.record(cell, 9.0) fails :already_recorded(_)
+    } else {
+      expect survey.record(cell, 9.0) fails :not_requested(_)
+    }
+    :raise_budget => {
+      model.budget += 1
+      survey.raise_budget_to(model.budget)
+    }
+    :run => {
+      survey.run(cell => {
+        model.request(cell)
+        model.measured.push(cell)
+        F64(model.values[cell])
+      })
+
+      expect model.may_request().is_empty()
+    }
+  }
+}
+
+test "a survey agrees with the model after every step" (
+  values: [Value; cell_count],
+  more_starting: List<Cell>,
+  spare_budget: Cell,
+  steps: List<Step>,
+) {
+  var starting: List<Int> = [5, 15]
+  for cell in more_starting { starting.push_unique(cell) }
+  var model = Model { values, starting, budget: starting.size + spare_budget }
+  plan = Plan { threshold: F64(threshold), budget: model.budget }
+  var survey = Survey.from_sample(Layout.grid(side, side), starting, plan)
+  for step in steps {
+    take_step(edit survey, edit model, step)
+    expect survey.request_count == model.requested.size and survey.awaited() == model.awaited()
+    model.expect_outcome(survey.outcome())
+  }
+}
