@@ -81,6 +81,33 @@ pub type Survey {
   // Each unit that's needed, in the order that it's requested.
   statuses: Map<Unit, Status>,
 }
+  claim @request_count <= @statuses.size
+  claim every at in 0..@statuses.size {
+    (@statuses.value_at(at) is :queued) == (at >= @request_count)
+  }
+  claim if @plan.budget is some(budget) { @request_count <= budget }
+
+  // The units that are needed are exactly the starting sample and the neighbors of hits.
+  claim every unit in @starting_sample { @statuses.has(unit) }
+  claim every hit: Unit {
+    every unit: Unit {
+      if @is_hit(hit) and @layout.borders(hit, unit) { @statuses.has(unit) }
+    }
+  }
+  claim every unit: Unit {
+    if @statuses.has(unit) { @needs(unit) }
+  }
+
+  // A request is never forgotten, and the survey keeps to the terms that it was given.
+  claim every pub method {
+    every unit: Unit {
+      if (old self).was_requested(unit) { @was_requested(unit) }
+    }
+  }
+  claim every pub method {
+    identical(@layout, old @layout) and @starting_sample == old @starting_sample
+  }
+  claim every pub method except [raise_budget_to] { identical(@plan, old @plan) }
 
 // Starts a survey by drawing `sample_size` different units. `random_below(n)` has to return each of
 // 0 to n - 1 with the same chance.
@@ -99,6 +126,14 @@ pub fn Survey.draw<E>(
 // estimate will be biased.
 pub fn Survey.from_sample(take layout: Layout, sample: [Unit], plan: Plan) -> Survey
     fails PlanError {
+  claim if succeeds {
+    result.starting_sample == sample and result.request_count == 0
+  }
+
+  claim if succeeds {
+    identical(result.plan, plan) and identical(result.layout, old layout)
+  }
+
   if plan.threshold.is_nan() { fail :threshold_is_nan }
   if sample.size < min(2, layout.unit_count) { fail :sample_too_small }
   if plan.budget is some(budget) and budget < sample.size { fail :budget_too_small }
@@ -116,6 +151,16 @@ pub fn Survey.from_sample(take layout: Layout, sample: [Unit], plan: Plan) -> Su
 // Returns the next unit to measure, and charges it to the budget. Several may be awaited at once.
 // Returns none if the budget is spent, or if no more are needed until another value is recorded.
 pub fn Survey.request(edit self) -> Unit? {
+  claim if result is some(unit) {
+    (old self).needs(unit) and not (old self).was_requested(unit)
+  }
+
+  claim every unit: Unit {
+    @was_requested(unit) == ((old self).was_requested(unit) or result == unit)
+  }
+
+  claim @request_count == old @request_count + if result is none { 0 } else { 1 }
+
   if @request_count == @statuses.size or @plan.budget == @request_count { return none }
   unit = @statuses.key_at(@request_count)
   @statuses[unit] = :awaited
@@ -125,6 +170,11 @@ pub fn Survey.request(edit self) -> Unit? {
 
 // Records the value of a unit that was requested. If it's a hit, its neighbors are needed too.
 pub fn Survey.record(edit self, unit: Unit, value: F64) fails RecordError {
+  claim succeeds
+    == ((old self).was_requested(unit) and (old self).value_of(unit) is none and value.is_finite())
+  claim if succeeds { @value_of(unit) == value } else { identical(self, old self) }
+  claim every other: Unit { @was_requested(other) == (old self).was_requested(other) }
+
   match @statuses.get(unit) {
     none | some(:queued) => fail :not_requested(unit)
     some(:measured(_)) => fail :already_recorded(unit)
@@ -137,6 +187,25 @@ pub fn Survey.record(edit self, unit: Unit, value: F64) fails RecordError {
 }
 
 fn enqueue(edit statuses: Map<Unit, Status>, units: [Unit]) {
+  claim statuses.size >= old statuses.size
+  claim every at in 0..statuses.size {
+    identical(
+      statuses.value_at(at),
+      if at < old statuses.size { (old statuses).value_at(at) } else { :queued },
+    )
+  }
+
+  claim every unit: Unit {
+    identical(
+      statuses.get(unit),
+      if units.has(unit) and not (old statuses).has(unit) {
+        some(Status.queued)
+      } else {
+        (old statuses).get(unit)
+      },
+    )
+  }
+
   for unit in units {
     if not statuses.has(unit) { statuses[unit] = :queued }
   }
@@ -150,6 +219,9 @@ pub fn Survey.run<E>(edit self, measure: fn(Unit) -> F64 fails E) fails E | Reco
 
 // Allows this many requests in all, or any number for none. It never lowers the budget.
 pub fn Survey.raise_budget_to(edit self, budget: Size?) {
+  claim @plan.budget == budget or @plan.budget == old @plan.budget
+  claim identical(@plan.threshold, old @plan.threshold)
+
   current = @plan.budget else return
   @plan.budget = if budget is some(wanted) { max(current, wanted) } else { none }
 }
@@ -170,6 +242,17 @@ pub fn Survey.is_hit(self, unit: Unit) -> Bool {
 
 // What the values so far say about the total. The survey can go on afterward.
 pub fn Survey.outcome(self) -> Outcome fails Overflow {
+  claim if succeeds and result is :complete(found) { @may_count(found.clusters) }
+  claim if succeeds and result is :incomplete(shortfall) and shortfall.provisional is some(found) {
+    @may_count(found.clusters)
+  }
+
+  claim if succeeds {
+    (result is :complete(_)) == every unit: Unit {
+      if @needs(unit) { @value_of(unit) is not none }
+    }
+  }
+
   unmeasured = @statuses.keys().filter(unit => @value_of(unit) is none)
   if @starting_sample.any(unit => @value_of(unit) is none) {
     return :incomplete(Shortfall { unmeasured, provisional: none })
@@ -183,8 +266,15 @@ pub fn Survey.outcome(self) -> Outcome fails Overflow {
 // The clusters that the starting sample landed in. Any other bordering unit is left out, because
 // its chance of being requested depends on patches that may not have been found.
 fn Survey.clusters(self) -> List<Cluster> {
+  claim @may_count(result)
+
   var clusters = List<Cluster>(), counted = Set<Unit>()
   for start in @starting_sample {
+    invariant @may_count(clusters)
+    invariant every cluster in clusters {
+      every unit in cluster.units { counted.has(unit) }
+    }
+
     if not counted.add(start) { continue }
     units: List<Unit> = if @is_hit(start) { @patch_around(start, edit counted) } else { [start] }
     values = units.map(unit => @value_of(unit) else panic("a cluster's units are all measured"))
@@ -196,9 +286,17 @@ fn Survey.clusters(self) -> List<Cluster> {
 
 // Returns `start` and the hits that are connected to it, and adds those to `counted`.
 fn Survey.patch_around(self, start: Unit, edit counted: Set<Unit>) -> List<Unit> {
+  proved require counted.has(start) and @is_hit(start)
+
+  claim @are_new_hits(result, start, old counted, counted)
+
   var patch: List<Unit> = [start], explored = 0
   while explored < patch.size {
+    invariant @are_new_hits(patch, start, old counted, counted)
+
     for neighbor in @layout.neighbors(patch[explored]) {
+      invariant @are_new_hits(patch, start, old counted, counted)
+
       if @is_hit(neighbor) and counted.add(neighbor) { patch.push(neighbor) }
     }
 
@@ -206,4 +304,43 @@ fn Survey.patch_around(self, start: Unit, edit counted: Set<Unit>) -> List<Unit>
   }
 
   patch
+}
+
+// The claims above are written in terms of these definitions.
+
+pub spec fn Survey.needs(self, unit: Unit) -> Bool {
+  @starting_sample.has(unit) or any hit: Unit { @is_hit(hit) and @layout.borders(hit, unit) }
+}
+
+pub spec fn Survey.was_requested(self, unit: Unit) -> Bool {
+  @statuses.get(unit) is some(:awaited | :measured(_))
+}
+
+// Only hits and starting units count toward an estimate, and none counts twice.
+pub spec fn Survey.may_count(self, clusters: [Cluster]) -> Bool {
+  every at, cluster in clusters {
+    has_no_repeats(cluster.units) and every unit in cluster.units {
+      (@is_hit(unit) or @starting_sample.has(unit))
+        and every earlier in 0..at { not clusters[earlier].units.has(unit) }
+    }
+  }
+}
+
+spec fn has_no_repeats(units: [Unit]) -> Bool {
+  every i in 0..units.size {
+    every j in 0..i { units[i] != units[j] }
+  }
+}
+
+// The patch's units are different hits, which took what's counted from `before` to `after`.
+spec fn Survey.are_new_hits(
+  self,
+  patch: [Unit],
+  start: Unit,
+  before: Set<Unit>,
+  after: Set<Unit>,
+) -> Bool {
+  has_no_repeats(patch)
+    and (every unit in patch { @is_hit(unit) and (unit == start or not before.has(unit)) })
+    and every unit: Unit { after.has(unit) == (before.has(unit) or patch.has(unit)) }
 }

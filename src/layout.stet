@@ -76,6 +76,8 @@ pub fn Layout.has(self, unit: Unit) -> Bool { 0 <= unit < @unit_count }
 pub fn Layout.neighbors(self, unit: Unit) -> List<Unit> {
   require @has(unit)
 
+  claim every other: Unit { result.has(other) == @borders(unit, other) }
+
   match @shape {
     :line(reach) => {
       var found = List<Unit>()
@@ -91,17 +93,47 @@ pub fn Layout.neighbors(self, unit: Unit) -> List<Unit> {
 }
 
 fn Grid.neighbors(self, cell: Unit) -> List<Unit> {
+  require cell >= 0
+
+  claim every other: Unit { result.has(other) == @borders(cell, other) }
+
   own_row = cell / @columns
   own_column = cell % @columns
   var found = List<Unit>()
   for row in max(own_row - 1, 0)..min(own_row + 2, @rows) {
+    invariant every other: Unit {
+      found.has(other) == (@borders(cell, other) and other / @columns < row)
+    }
+
     for column in max(own_column - 1, 0)..min(own_column + 2, @columns) {
-      steps = (row - own_row).abs() + (column - own_column).abs()
-      if steps == 1 or (steps == 2 and @contact is :sides_or_corners) {
-        found.push(row * @columns + column)
+      invariant every other: Unit {
+        found.has(other)
+          == (@borders(cell, other)
+            and (other / @columns < row or (other / @columns == row and other % @columns < column)))
       }
+
+      candidate = row * @columns + column
+      prove candidate / @columns == row and candidate % @columns == column
+      steps = (row - own_row).abs() + (column - own_column).abs()
+      if steps == 1 or (steps == 2 and @contact is :sides_or_corners) { found.push(candidate) }
     }
   }
 
   found
+}
+
+// Whether `other` is a neighbor of `unit`.
+pub spec fn Layout.borders(self, unit: Unit, other: Unit) -> Bool {
+  match @shape {
+    :line(reach) => 0 <= other < @unit_count and 1 <= (other - unit).abs() <= reach
+    :grid(grid) => grid.borders(unit, other)
+    :linked(links) => links.get(unit) is some(others) and others.has(other)
+  }
+}
+
+spec fn Grid.borders(self, cell: Unit, other: Unit) -> Bool {
+  if @columns == 0 or other < 0 or other / @columns >= @rows { return false }
+  down = (other / @columns - cell / @columns).abs()
+  across = (other % @columns - cell % @columns).abs()
+  if @contact is :sides { down + across == 1 } else { max(down, across) == 1 }
 }
