@@ -295,8 +295,6 @@ fn Survey.patch_around(self, start: Unit, edit counted: Set<Unit>) -> List<Unit>
     invariant @are_new_hits(patch, start, old counted, counted)
 
     for neighbor in @layout.neighbors(patch[explored]) {
-      invariant @are_new_hits(patch, start, old counted, counted)
-
       if @is_hit(neighbor) and counted.add(neighbor) { patch.push(neighbor) }
     }
 

@@ -101,10 +101,6 @@ fn Grid.neighbors(self, cell: Unit) -> List<Unit> {
   own_column = cell % @columns
   var found = List<Unit>()
   for row in max(own_row - 1, 0)..min(own_row + 2, @rows) {
-    invariant every other: Unit {
-      found.has(other) == (@borders(cell, other) and other / @columns < row)
-    }
-
     for column in max(own_column - 1, 0)..min(own_column + 2, @columns) {
       invariant every other: Unit {
         found.has(other)
@@ -113,7 +109,6 @@ fn Grid.neighbors(self, cell: Unit) -> List<Unit> {
       }
 
       candidate = row * @columns + column
-      prove candidate / @columns == row and candidate % @columns == column
       steps = (row - own_row).abs() + (column - own_column).abs()
       if steps == 1 or (steps == 2 and @contact is :sides_or_corners) { found.push(candidate) }
     }
