@@ -117,6 +117,14 @@ pub fn Survey.draw<E>(
   plan: Plan,
   random_below: fn(Int) -> Int fails E,
 ) -> Survey fails E | PlanError | BadRandomNumber {
+  claim if succeeds {
+    result.starting_sample.size == sample_size and result.request_count == 0
+  }
+
+  claim if succeeds {
+    identical(result.plan, plan) and identical(result.layout, old layout)
+  }
+
   if sample_size > layout.unit_count { fail PlanError.sample_too_large }
   sample = draw.without_replacement(layout.unit_count, sample_size, random_below)
   Survey.from_sample(layout, sample.keys(), plan)
@@ -160,6 +168,7 @@ pub fn Survey.request(edit self) -> Unit? {
   }
 
   claim @request_count == old @request_count + if result is none { 0 } else { 1 }
+  claim every unit: Unit { identical(@value_of(unit), (old self).value_of(unit)) }
 
   if @request_count == @statuses.size or @plan.budget == @request_count { return none }
   unit = @statuses.key_at(@request_count)
@@ -174,6 +183,9 @@ pub fn Survey.record(edit self, unit: Unit, value: F64) fails RecordError {
     == ((old self).was_requested(unit) and (old self).value_of(unit) is none and value.is_finite())
   claim if succeeds { @value_of(unit) == value } else { identical(self, old self) }
   claim every other: Unit { @was_requested(other) == (old self).was_requested(other) }
+  claim every other: Unit {
+    other == unit or identical(@value_of(other), (old self).value_of(other))
+  }
 
   match @statuses.get(unit) {
     none | some(:queued) => fail :not_requested(unit)
@@ -186,6 +198,7 @@ pub fn Survey.record(edit self, unit: Unit, value: F64) fails RecordError {
   if value >= @plan.threshold { enqueue(edit @statuses, @layout.neighbors(unit)) }
 }
 
+// Queues the units that are new, behind those that are already known.
 fn enqueue(edit statuses: Map<Unit, Status>, units: [Unit]) {
   claim statuses.size >= old statuses.size
   claim every at in 0..statuses.size {
