@@ -1,2 +1,69 @@
 # patchy
-A Stet package for adaptive cluster sampling. SPEC.md says what it's for, and NOTES.md has its rules.
+A Stet package that estimates the total of something rare and patchy, such as orchids in a meadow, corroded panels or corrupted records. It draws a random starting sample. Then it asks you to measure the neighbors of every *hit*, which is a unit that meets your threshold, until each patch is enclosed. Big patches are easier to hit, so each is weighted by the inverse of its chance, which keeps the total unbiased. This is adaptive cluster sampling with the Horvitz-Thompson estimator (Thompson, 1990).
+
+## Start here
+Add this folder to your project with `stet add PATH local/patchy`.
+
+```stet
+import local/patchy { Layout, Plan, Survey }
+import random
+
+// Your own measurement goes here. These records have 20 bad stretches, and 3000 errors in all.
+fn errors_in(record: Int) -> F64 { if record % 5000 < 50 { 3.0 } else { 0.0 } }
+
+fn main() {
+  var rng = random.new(7)  // Give each real survey a fresh seed.
+  plan = Plan { threshold: 1.0, budget: 4000 }
+  var survey = Survey.draw(Layout.line(100_000), 2000, plan, n => rng.below(n))
+  survey.run(errors_in)
+
+  match survey.outcome() {
+    :complete(found) => Console.print("{found.total.round()} ± {found.standard_error.round()}")
+    :incomplete(shortfall) => Console.print("{shortfall.unmeasured.size} or more left to measure")
+  }
+}
+```
+
+demo/main.stet surveys a meadow, and draws a map of the plots that it visited. Build it with `stet build demo/main.stet -o tmp/demo`. `tmp/demo 41` uses a seed that runs out of budget, and `tmp/demo` ends with:
+
+    Visited 80 of 288 plots, starting with those in brackets.
+    About 143 orchids, with a standard error of 39.
+    The meadow really has 123.
+
+## Calls
+Units are numbered from 0, and a value is any finite F64.
+
+| Call | What it does |
+|-|-|
+| `Layout.line(count, reach = 1)` | Units in a row. Those at most `reach` apart are neighbors. |
+| `Layout.grid(columns, rows, contact = :sides)` | Cells numbered `row * columns + column`. `:sides_or_corners` adds the diagonals. |
+| `Layout.from_pairs(count, pairs)` | Any layout, from its pairs of neighbors. |
+| `Layout.from_lists(neighbors)` | Any layout, from each unit's list of neighbors. The lists have to be mutual. |
+| `Plan { threshold, budget }` | A hit has a value of at least `threshold`. The optional `budget` is the most units to request, counting the starting sample, which it has to cover. |
+| `Survey.draw(layout, size, plan, random_below)` | Draws `size` different units: at least 2, or else the whole population. `random_below(n)` gives a fair number from 0 to n - 1. |
+| `Survey.from_sample(layout, units, plan)` | Starts from a simple random sample that you drew earlier. |
+| `survey.run(measure)` | Calls `measure` on each unit that's needed, the starting sample first. If that fails, so does `run`, and the unit is awaited until you `record` it. |
+| `survey.request()`, `survey.record(unit, value)` | Do the same a step at a time. Several units can be out at once, and come back in any order. |
+| `survey.awaited()`, `value_of(unit)`, `is_hit(unit)` | Say what's still out, and what came back. |
+| `survey.raise_budget_to(budget)` | Lets a survey that ran out go on. |
+| `survey.outcome()` | Gives `:complete` with the `total`, `standard_error` and `clusters`, or `:incomplete` with the `unmeasured` units and a `provisional` estimate. It fails if a figure overflows an F64. |
+
+A survey's time and memory depend on the units that it requests, and not on the size of the population. Two million units take about a second and 200 MB.
+
+## Reading the result
+- A provisional estimate may be biased either way. Raise the budget and finish the survey. Drawing again until one completes is biased too, since it favors samples that miss the big patches.
+- If every starting unit is 0, the result is 0 ± 0. That doesn't show that there's nothing to find. The standard error is also rough when only a few patches were hit.
+
+## What's proved
+- No unit is requested twice, and the requests never exceed the budget.
+- A unit is requested only if it's in the starting sample or is a hit's neighbor.
+- A result is complete exactly when the starting sample and every neighbor of every hit have been measured.
+- An estimate's clusters hold only hits and starting units, and no unit twice. So a bordering unit is in one only if it was in the starting sample.
+
+## What's only tested
+- **The arithmetic.** Over every possible starting sample of many small populations, the estimates average to the true total, and the squared standard errors to the true variance. That also covers grouping hits into patches. Large cases are compared with exact fractions, and test/large.stet surveys millions of units.
+- **The fairness of the draw,** over every sequence of random numbers for up to 7 units.
+- That a survey keeps requesting while it has budget and units to ask for, that `run` measures each requested unit once, and what an incomplete result lists. These are compared with a slow model.
+- That a layout has the neighbors that you described.
+
+Plans, neighbor lists, random numbers and values are checked as they come in, and a bad one fails with a reason.
