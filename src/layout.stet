@@ -15,6 +15,14 @@ type Shape = line(reach: Size) | grid(Grid) | linked(Map<Unit, Set<Unit>>)
 type Grid { columns: Size, rows: Size, contact: Contact }
 
 pub type Layout { pub readonly unit_count: Size, shape: Shape }
+  // A unit's neighbors are other units of the layout, and it's a neighbor of each of them.
+  claim every unit: Unit {
+    every other: Unit {
+      if @has(unit) and @borders(unit, other) {
+        @has(other) and other != unit and @borders(other, unit)
+      }
+    }
+  }
 
 pub type LayoutError = no_such_unit(Unit) | one_way(from: Unit, to: Unit) | too_many_cells
 
@@ -30,12 +38,29 @@ pub LayoutError is Shown {
 
 // Units in a row, such as the records of a file. Those at most `reach` apart are neighbors.
 pub fn Layout.line(unit_count: Size, reach: Size = 1) -> Layout {
+  claim result.unit_count == unit_count
+  claim every a in 0..unit_count {
+    every b in 0..unit_count {
+      result.borders(a, b) == (a != b and a - reach <= b <= a + reach)
+    }
+  }
+
   Layout { unit_count, shape: :line(reach) }
 }
 
 // A rectangle of cells, each of which is the unit `row * columns + column`.
 pub fn Layout.grid(columns: Size, rows: Size, contact: Contact = :sides) -> Layout
     fails LayoutError {
+  claim succeeds == (columns * rows <= 1 << 56)
+  claim if succeeds { result.unit_count == columns * rows }
+  claim if succeeds {
+    every a in 0..result.unit_count {
+      every b in 0..result.unit_count {
+        result.borders(a, b) == touch(a / columns - b / columns, a % columns - b % columns, contact)
+      }
+    }
+  }
+
   cells = columns.checked_mul(rows) else fail :too_many_cells
   unit_count = Size.of(cells) else fail :too_many_cells
   Layout { unit_count, shape: :grid(Grid { columns, rows, contact }) }
@@ -43,8 +68,23 @@ pub fn Layout.grid(columns: Size, rows: Size, contact: Contact = :sides) -> Layo
 
 // Any layout, from its pairs of neighbors. A pair only has to be given one way round.
 pub fn Layout.from_pairs(unit_count: Size, pairs: [(Unit, Unit)]) -> Layout fails LayoutError {
+  claim succeeds == every (a, b) in pairs { 0 <= a < unit_count and 0 <= b < unit_count }
+  claim if succeeds { result.unit_count == unit_count }
+  claim if succeeds {
+    every a: Unit {
+      every b: Unit { result.borders(a, b) == are_paired(pairs, a, b) }
+    }
+  }
+
   var links = Map<Unit, Set<Unit>>()
-  for (a, b) in pairs {
+  for at, (a, b) in pairs {
+    invariant every unit: Unit {
+      every other: Unit {
+        (links.get(unit) is some(others) and others.has(other))
+          == are_paired(pairs[..at], unit, other)
+      }
+    }
+
     if not (0 <= a < unit_count) { fail :no_such_unit(a) }
     if not (0 <= b < unit_count) { fail :no_such_unit(b) }
     if a == b { continue }
@@ -58,9 +98,33 @@ pub fn Layout.from_pairs(unit_count: Size, pairs: [(Unit, Unit)]) -> Layout fail
 // Any layout, from a list of neighbors for each unit. A neighbor that doesn't list the unit back is
 // refused, since there's no telling which of the two lists is wrong.
 pub fn Layout.from_lists(neighbors: [List<Unit>]) -> Layout fails LayoutError {
+  claim succeeds == every unit, others in neighbors {
+    every other in others { lists(neighbors, other, unit) }
+  }
+
+  claim if succeeds { result.unit_count == neighbors.size }
+  claim if succeeds {
+    every a: Unit {
+      every b: Unit { result.borders(a, b) == (a != b and lists(neighbors, a, b)) }
+    }
+  }
+
   var pairs = Set<(Unit, Unit)>()
   for unit, others in neighbors {
-    for other in others { pairs.add((unit, other)) }
+    invariant every a: Unit {
+      every b: Unit { pairs.has((a, b)) == (a < unit and lists(neighbors, a, b)) }
+    }
+
+    for at, other in others {
+      invariant every a: Unit {
+        every b: Unit {
+          pairs.has((a, b))
+            == ((a < unit and lists(neighbors, a, b)) or (a == unit and others[..at].has(b)))
+        }
+      }
+
+      pairs.add((unit, other))
+    }
   }
 
   layout = Layout.from_pairs(neighbors.size, pairs.keys())
@@ -131,4 +195,21 @@ spec fn Grid.borders(self, cell: Unit, other: Unit) -> Bool {
   down = (other / @columns - cell / @columns).abs()
   across = (other % @columns - cell % @columns).abs()
   if @contact is :sides { down + across == 1 } else { max(down, across) == 1 }
+}
+
+// Whether two cells are in contact, if they are this many rows and columns apart.
+spec fn touch(down: Int, across: Int, contact: Contact) -> Bool {
+  match (down.abs(), across.abs()) {
+    (0, 1) | (1, 0) => true
+    (1, 1) => contact is :sides_or_corners
+    else => false
+  }
+}
+
+spec fn are_paired(pairs: [(Unit, Unit)], a: Unit, b: Unit) -> Bool {
+  a != b and (pairs.has((a, b)) or pairs.has((b, a)))
+}
+
+spec fn lists(neighbors: [List<Unit>], unit: Unit, other: Unit) -> Bool {
+  0 <= unit < neighbors.size and neighbors[unit].has(other)
 }
