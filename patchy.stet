@@ -85,17 +85,19 @@ pub type Survey {
   claim every at in 0..@statuses.size {
     (@statuses.value_at(at) is :queued) == (at >= @request_count)
   }
-  claim if @plan.budget is some(budget) { @request_count <= budget }
+  claim if @plan.budget is some(budget) {
+    @request_count <= budget and @starting_sample.size <= budget
+  }
 
   // The units that are needed are exactly the starting sample and the neighbors of hits.
-  claim every unit in @starting_sample { @statuses.has(unit) }
+  claim every at, unit in @starting_sample { @statuses.position(unit) == at }
   claim every hit: Unit {
     every unit: Unit {
       if @is_hit(hit) and @layout.borders(hit, unit) { @statuses.has(unit) }
     }
   }
   claim every unit: Unit {
-    if @statuses.has(unit) { @needs(unit) }
+    if @statuses.has(unit) { @needs(unit) and @layout.has(unit) }
   }
 
   // A request is never forgotten, and the survey keeps to the terms that it was given.
@@ -117,6 +119,8 @@ pub fn Survey.draw<E>(
   plan: Plan,
   random_below: fn(Int) -> Int fails E,
 ) -> Survey fails E | PlanError | BadRandomNumber {
+  claim if succeeds { can_start(old layout, sample_size, plan) }
+  claim if fails PlanError(_) { not can_start(old layout, sample_size, plan) }
   claim if succeeds {
     result.starting_sample.size == sample_size and result.request_count == 0
   }
@@ -134,8 +138,19 @@ pub fn Survey.draw<E>(
 // estimate will be biased.
 pub fn Survey.from_sample(take layout: Layout, sample: [Unit], plan: Plan) -> Survey
     fails PlanError {
+  claim succeeds
+    == (can_start(old layout, sample.size, plan)
+      and has_no_repeats(sample)
+      and every unit in sample { (old layout).has(unit) })
+
   claim if succeeds {
     result.starting_sample == sample and result.request_count == 0
+  }
+
+  claim if succeeds {
+    every unit: Unit {
+      not result.was_requested(unit) and result.value_of(unit) is none
+    }
   }
 
   claim if succeeds {
@@ -147,12 +162,15 @@ pub fn Survey.from_sample(take layout: Layout, sample: [Unit], plan: Plan) -> Su
   if plan.budget is some(budget) and budget < sample.size { fail :budget_too_small }
 
   var statuses = Map<Unit, Status>()
-  for unit in sample {
+  for at, unit in sample {
+    invariant statuses.keys() == sample[..at]
+
     if not layout.has(unit) { fail :no_such_unit(unit) }
     if statuses.has(unit) { fail :repeated_unit(unit) }
     statuses[unit] = :queued
   }
 
+  proof pigeonhole_in_range(sample, unit => unit, 0, layout.unit_count)
   Survey { layout, plan, starting_sample: sample, request_count: 0, statuses }
 }
 
@@ -160,7 +178,14 @@ pub fn Survey.from_sample(take layout: Layout, sample: [Unit], plan: Plan) -> Su
 // Returns none if the budget is spent, or if no more are needed until another value is recorded.
 pub fn Survey.request(edit self) -> Unit? {
   claim if result is some(unit) {
-    (old self).needs(unit) and not (old self).was_requested(unit)
+    (old self).needs(unit) and not (old self).was_requested(unit) and @layout.has(unit)
+  }
+
+  claim (result is none) == (old self).has_nothing_to_request()
+
+  // The starting sample comes first, so any budget covers it.
+  claim if old @request_count < @starting_sample.size {
+    result == @starting_sample[old @request_count]
   }
 
   claim every unit: Unit {
@@ -182,6 +207,8 @@ pub fn Survey.record(edit self, unit: Unit, value: F64) fails RecordError {
   claim succeeds
     == ((old self).was_requested(unit) and (old self).value_of(unit) is none and value.is_finite())
   claim if succeeds { @value_of(unit) == value } else { identical(self, old self) }
+  claim if succeeds { @is_hit(unit) == (value >= @plan.threshold) }
+  claim @request_count == old @request_count
   claim every other: Unit { @was_requested(other) == (old self).was_requested(other) }
   claim every other: Unit {
     other == unit or identical(@value_of(other), (old self).value_of(other))
@@ -201,6 +228,7 @@ pub fn Survey.record(edit self, unit: Unit, value: F64) fails RecordError {
 // Queues the units that are new, behind those that are already known.
 fn enqueue(edit statuses: Map<Unit, Status>, units: [Unit]) {
   claim statuses.size >= old statuses.size
+  claim every at in 0..old statuses.size { statuses.key_at(at) == (old statuses).key_at(at) }
   claim every at in 0..statuses.size {
     identical(
       statuses.value_at(at),
@@ -227,13 +255,30 @@ fn enqueue(edit statuses: Map<Unit, Status>, units: [Unit]) {
 // Requests, measures and records units until there's none to request. If it fails, the unit that it
 // was on stays awaited, and only `record` can supply its value.
 pub fn Survey.run<E>(edit self, measure: fn(Unit) -> F64 fails E) fails E | RecordError {
+  claim if succeeds { @has_nothing_to_request() }
+
+  // Each unit that it requests gets a value, and those that were already out are left alone.
+  claim if succeeds {
+    every unit: Unit { @is_awaited(unit) == (old self).is_awaited(unit) }
+  }
+
+  claim every unit: Unit {
+    if (old self).was_requested(unit) { identical(@value_of(unit), (old self).value_of(unit)) }
+  }
+
   while @request() is some(unit) { @record(unit, measure(unit)) }
 }
 
 // Allows this many requests in all, or any number for none. It never lowers the budget.
 pub fn Survey.raise_budget_to(edit self, budget: Size?) {
-  claim @plan.budget == budget or @plan.budget == old @plan.budget
+  claim if old @plan.budget is some(before) and budget is some(wanted) {
+    @plan.budget == max(before, wanted)
+  } else {
+    @plan.budget is none
+  }
+
   claim identical(@plan.threshold, old @plan.threshold)
+  claim identical(@statuses, old @statuses) and @request_count == old @request_count
 
   current = @plan.budget else return
   @plan.budget = if budget is some(wanted) { max(current, wanted) } else { none }
@@ -241,6 +286,8 @@ pub fn Survey.raise_budget_to(edit self, budget: Size?) {
 
 // The units that have been requested and have no value yet.
 pub fn Survey.awaited(self) -> List<Unit> {
+  claim has_no_repeats(result) and every unit: Unit { result.has(unit) == @is_awaited(unit) }
+
   @statuses.keys().filter(unit => @statuses.get(unit) is some(:awaited))
 }
 
@@ -325,6 +372,24 @@ pub spec fn Survey.needs(self, unit: Unit) -> Bool {
 
 pub spec fn Survey.was_requested(self, unit: Unit) -> Bool {
   @statuses.get(unit) is some(:awaited | :measured(_))
+}
+
+pub spec fn Survey.is_awaited(self, unit: Unit) -> Bool {
+  @was_requested(unit) and @value_of(unit) is none
+}
+
+// Either the budget is spent, or every unit that's needed so far has been requested.
+pub spec fn Survey.has_nothing_to_request(self) -> Bool {
+  @plan.budget == @request_count or every unit: Unit {
+    if @needs(unit) { @was_requested(unit) }
+  }
+}
+
+// Whether a starting sample of this size suits the layout and the plan.
+pub spec fn can_start(layout: Layout, sample_size: Int, plan: Plan) -> Bool {
+  (2 <= sample_size <= layout.unit_count or sample_size == layout.unit_count)
+    and (plan.budget else sample_size) >= sample_size
+    and not plan.threshold.is_nan()
 }
 
 // Only hits and starting units count toward an estimate, and none counts twice.
