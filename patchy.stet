@@ -5,6 +5,8 @@
 
 pub module
 
+part proofs/clusters
+
 import math
 import ./src/draw
 import ./src/estimate
@@ -98,6 +100,15 @@ pub type Survey {
   }
   claim every unit: Unit {
     if @statuses.has(unit) { @needs(unit) and @layout.has(unit) }
+  }
+
+  // Each of the others was queued by a hit that's ahead of it, so it leads back to a starting unit.
+  claim every unit: Unit {
+    if @statuses.position(unit) is some(at) and at >= @starting_sample.size {
+      any hit: Unit {
+        @is_hit(hit) and @layout.borders(hit, unit) and @is_ahead_of(hit, at)
+      }
+    }
   }
 
   // A request is never forgotten, and the survey keeps to the terms that it was given.
@@ -302,9 +313,19 @@ pub fn Survey.is_hit(self, unit: Unit) -> Bool {
 
 // What the values so far say about the total. The survey can go on afterward.
 pub fn Survey.outcome(self) -> Outcome fails Overflow {
-  claim if succeeds and result is :complete(found) { @may_count(found.clusters) }
+  claim if succeeds and result is :complete(found) { @are_the_clusters(found.clusters) }
   claim if succeeds and result is :incomplete(shortfall) and shortfall.provisional is some(found) {
-    @may_count(found.clusters)
+    @are_the_clusters(found.clusters)
+  }
+
+  claim if succeeds and result is :incomplete(shortfall) {
+    (shortfall.provisional is none) == any unit in @starting_sample { @value_of(unit) is none }
+  }
+
+  claim if succeeds and result is :incomplete(shortfall) {
+    has_no_repeats(shortfall.unmeasured) and every unit: Unit {
+      shortfall.unmeasured.has(unit) == (@needs(unit) and @value_of(unit) is none)
+    }
   }
 
   claim if succeeds {
@@ -326,14 +347,17 @@ pub fn Survey.outcome(self) -> Outcome fails Overflow {
 // The clusters that the starting sample landed in. Any other bordering unit is left out, because
 // its chance of being requested depends on patches that may not have been found.
 fn Survey.clusters(self) -> List<Cluster> {
-  claim @may_count(result)
+  proved require every unit in @starting_sample { @value_of(unit) is not none }
+
+  claim @are_the_clusters(result)
 
   var clusters = List<Cluster>(), counted = Set<Unit>()
-  for start in @starting_sample {
+  for at, start in @starting_sample {
     invariant @may_count(clusters)
-    invariant every cluster in clusters {
-      every unit in cluster.units { counted.has(unit) }
-    }
+    invariant every cluster in clusters { @is_whole(cluster.units) and @has_its_total(cluster) }
+    invariant every unit: Unit { counted.has(unit) == is_counted(clusters, unit) }
+    invariant every unit in @starting_sample[..at] { counted.has(unit) }
+    invariant @has_whole_patches(counted)
 
     if not counted.add(start) { continue }
     units: List<Unit> = if @is_hit(start) { @patch_around(start, edit counted) } else { [start] }
@@ -341,6 +365,7 @@ fn Survey.clusters(self) -> List<Cluster> {
     clusters.push(Cluster { units, total: math.exact_sum(values) })
   }
 
+  proof @has_hits_ahead_of(counted, @statuses.size)
   clusters
 }
 
@@ -349,12 +374,23 @@ fn Survey.patch_around(self, start: Unit, edit counted: Set<Unit>) -> List<Unit>
   proved require counted.has(start) and @is_hit(start)
 
   claim @are_new_hits(result, start, old counted, counted)
+  claim result.first() == start and @is_connected(result)
+  claim every unit in result { @has_hits_around(unit, counted) }
 
   var patch: List<Unit> = [start], explored = 0
   while explored < patch.size {
     invariant @are_new_hits(patch, start, old counted, counted)
+    invariant patch.first() == start and @is_connected(patch)
+    invariant explored <= patch.size
+      and every unit in patch[..explored] { @has_hits_around(unit, counted) }
 
-    for neighbor in @layout.neighbors(patch[explored]) {
+    spec before = patch
+    neighbors = @layout.neighbors(patch[explored])
+    for at, neighbor in neighbors {
+      invariant before.is_prefix_of(patch)
+      invariant every unit in before[..explored] { @has_hits_around(unit, counted) }
+      invariant every other in neighbors[..at] { not @is_hit(other) or counted.has(other) }
+
       if @is_hit(neighbor) and counted.add(neighbor) { patch.push(neighbor) }
     }
 
@@ -392,6 +428,50 @@ pub spec fn can_start(layout: Layout, sample_size: Int, plan: Plan) -> Bool {
     and not plan.threshold.is_nan()
 }
 
+// Every hit and every starting unit is in just one cluster, and no other unit is in any.
+pub spec fn Survey.are_the_clusters(self, clusters: [Cluster]) -> Bool {
+  @may_count(clusters)
+    and (every unit: Unit {
+      if @is_hit(unit) or @starting_sample.has(unit) { is_counted(clusters, unit) }
+    })
+    and every cluster in clusters { @is_whole(cluster.units) and @has_its_total(cluster) }
+}
+
+spec fn is_counted(clusters: [Cluster], unit: Unit) -> Bool {
+  any cluster in clusters { cluster.units.has(unit) }
+}
+
+// A cluster begins with a starting unit. It's that unit alone if it's below the threshold, and
+// otherwise the whole of its patch.
+pub spec fn Survey.is_whole(self, units: [Unit]) -> Bool {
+  start = units.first() else return false
+  @starting_sample.has(start) and if @is_hit(start) { @is_patch(units) } else { units.size == 1 }
+}
+
+// The units are connected hits, and no other hit borders them.
+pub spec fn Survey.is_patch(self, units: [Unit]) -> Bool {
+  @is_connected(units) and every unit in units {
+    @is_hit(unit) and every other: Unit {
+      if @is_hit(other) and @layout.borders(unit, other) { units.has(other) }
+    }
+  }
+}
+
+spec fn Survey.is_connected(self, units: [Unit]) -> Bool {
+  every at in 1..units.size {
+    any earlier in 0..at { @layout.borders(units[earlier], units[at]) }
+  }
+}
+
+// Each of the cluster's units has a value, and its total is their sum, rounded once.
+pub spec fn Survey.has_its_total(self, cluster: Cluster) -> Bool {
+  (every unit in cluster.units { @value_of(unit) is not none })
+    and identical(
+      cluster.total,
+      math.exact_sum(cluster.units.map(unit => @value_of(unit) else 0.0)),
+    )
+}
+
 // Only hits and starting units count toward an estimate, and none counts twice.
 pub spec fn Survey.may_count(self, clusters: [Cluster]) -> Bool {
   every at, cluster in clusters {
@@ -406,17 +486,4 @@ spec fn has_no_repeats(units: [Unit]) -> Bool {
   every i in 0..units.size {
     every j in 0..i { units[i] != units[j] }
   }
-}
-
-// The patch's units are different hits, which took what's counted from `before` to `after`.
-spec fn Survey.are_new_hits(
-  self,
-  patch: [Unit],
-  start: Unit,
-  before: Set<Unit>,
-  after: Set<Unit>,
-) -> Bool {
-  has_no_repeats(patch)
-    and (every unit in patch { @is_hit(unit) and (unit == start or not before.has(unit)) })
-    and every unit: Unit { after.has(unit) == (before.has(unit) or patch.has(unit)) }
 }

@@ -128,6 +128,14 @@ test "a bordering unit that was in the starting sample counts by itself" {
   expect found.total.is_near(21.0 * 45.0 / 24.0 + 4.0 * 45.0 / 9.0, 1e-12)
 }
 
+test "a patch's total doesn't lose a small value among large ones" {
+  values = [1e17, 1.0, -1e17]
+  var survey = Survey.from_sample(Layout.line(3), [0, 1], Plan { threshold: -F64.infinity() })
+  survey.run(unit => values[unit])
+  :complete(found) = survey.outcome() else panic("it should be complete")
+  expect found.clusters == [Cluster { units: [0, 1, 2], total: 1.0 }]
+}
+
 test "a budget that's just enough gives a complete result, and one less doesn't" {
   :complete(found) = outcome_of_records([1, 9], budget: 6) else panic("it should be complete")
   expect outcome_of_records([1, 9], budget: 5)

@@ -40,6 +40,19 @@ fn Model.request(edit self, cell: Int) {
   @requested.push(cell)
 }
 
+// The cell, and if it's a hit, every hit that a path of hits leads to.
+fn Model.cluster_of(self, cell: Int) -> List<Int> {
+  var found: List<Int> = [cell], size = 0
+  while @is_hit(cell) and found.size > size {
+    size = found.size
+    found = cells.filter(other => {
+      found.has(other) or (@is_hit(other) and found.any(near => touch(near, other)))
+    })
+  }
+
+  found
+}
+
 fn Model.expect_outcome(self, outcome: Outcome) {
   unmeasured = @needed().filter(cell => not @measured.has(cell))
   expect (outcome is :complete(_)) == unmeasured.is_empty()
@@ -55,6 +68,10 @@ fn Model.expect_outcome(self, outcome: Outcome) {
   if estimate is some(found) {
     counted = found.clusters.flat_map(cluster => cluster.units).sorted()
     expect counted == cells.filter(cell => @starting.has(cell) or @is_hit(cell))
+    for cluster in found.clusters {
+      expect cluster.units.sorted() == @cluster_of(cluster.units[0])
+      expect cluster.total == cluster.units.sum(cell => F64(@values[cell]))
+    }
   }
 }
 

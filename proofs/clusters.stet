@@ -1,0 +1,59 @@
+// What the proofs need to show that a survey's clusters are its whole patches.
+
+part of patchy
+
+// The patch's units are different hits, which took what's counted from `before` to `after`.
+spec fn Survey.are_new_hits(
+  self,
+  patch: [Unit],
+  start: Unit,
+  before: Set<Unit>,
+  after: Set<Unit>,
+) -> Bool {
+  has_no_repeats(patch)
+    and (every unit in patch { @is_hit(unit) and (unit == start or not before.has(unit)) })
+    and every unit: Unit { after.has(unit) == (before.has(unit) or patch.has(unit)) }
+}
+
+// Whether a unit comes before this place in the order of requests.
+spec fn Survey.is_ahead_of(self, unit: Unit, place: Int) -> Bool {
+  @statuses.position(unit) is some(at) and at < place
+}
+
+spec fn Survey.has_hits_around(self, unit: Unit, counted: Set<Unit>) -> Bool {
+  every other: Unit {
+    if @is_hit(other) and @layout.borders(unit, other) { counted.has(other) }
+  }
+}
+
+spec fn Survey.has_whole_patches(self, counted: Set<Unit>) -> Bool {
+  every unit: Unit {
+    if counted.has(unit) and @is_hit(unit) { @has_hits_around(unit, counted) }
+  }
+}
+
+// Counting the whole patches of the starting sample counts every hit. That's by induction on the
+// order of requests, since a hit is either a starting unit or borders a hit that's ahead of it.
+proof fn Survey.has_hits_ahead_of(self, counted: Set<Unit>, place: Int) {
+  require place <= @statuses.size
+  require @has_whole_patches(counted), every unit in @starting_sample { counted.has(unit) }
+
+  claim every unit: Unit {
+    if @is_hit(unit) and @is_ahead_of(unit, place) { counted.has(unit) }
+  }
+
+  if 0 < place <= @statuses.size {
+    @has_hits_ahead_of(counted, place - 1)
+    last = @statuses.key_at(place - 1)
+    prove @statuses.position(last) == place - 1
+    if place <= @starting_sample.size {
+      prove @starting_sample[place - 1] == last
+    } else {
+      prove any hit: Unit {
+        @is_hit(hit) and @layout.borders(hit, last) and @is_ahead_of(hit, place - 1)
+      }
+    }
+
+    prove if @is_hit(last) { counted.has(last) }
+  }
+}
