@@ -1,0 +1,48 @@
+// A function that takes a closure is only proved for the closures that this project passes it. So
+// these pass ones that can give any series of answers, and fail at any point: the answers come from
+// a list, and they fail when it runs out. Users can't import this file.
+import ./patchy { BadRandomNumber, Layout, Plan, Survey, Unit }
+
+pub data OutOfAnswers {}
+
+type Crew { answers: List<F64>, asked: List<Unit> = [] }
+
+fn Crew.measure(edit self, unit: Unit) -> F64 {
+  @asked.push(unit)
+  @answers.get(@asked.size - 1) else fail OutOfAnswers {}
+}
+
+pub fn run_with_any_answers(edit survey: Survey, answers: [F64]) {
+  // `run` measures each unit that it requests, once, and records that answer for that unit.
+  claim before Crew.measure(_, unit) {
+    last Survey.request returned some(requested) and requested == unit
+  }
+
+  claim before Crew.measure(crew, unit) { not crew.asked.has(unit) }
+  claim Crew.measure.calls.size == survey.request_count - old survey.request_count
+  claim before Survey.record(_, unit, value) {
+    last Crew.measure(_, measured) returned answer and measured == unit and identical(answer, value)
+  }
+
+  // It only fails if the measuring does, or gives a value that isn't finite.
+  claim if answers.all(answer => answer.is_finite()) { succeeds or fails OutOfAnswers {} }
+
+  var crew = Crew { answers }
+  survey.run(unit => crew.measure(unit))
+}
+
+pub fn draw_with_any_numbers(
+  take layout: Layout,
+  size: Size,
+  plan: Plan,
+  numbers: [Int],
+) -> Survey {
+  // A number is only refused for being out of range. The call also proves `draw`'s own claims.
+  claim if fails BadRandomNumber { number, limit } { not (0 <= number < limit) }
+
+  var used = 0
+  Survey.draw(layout, size, plan, _ => {
+    used += 1
+    numbers.get(used - 1) else fail OutOfAnswers {}
+  })
+}
