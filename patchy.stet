@@ -83,7 +83,7 @@ pub type Survey {
   // Each unit that's needed, in the order that it's requested.
   statuses: Map<Unit, Status>,
 }
-  claim @request_count <= @statuses.size
+  claim @request_count <= @statuses.size <= @layout.unit_count
   claim every at in 0..@statuses.size {
     (@statuses.value_at(at) is :queued) == (at >= @request_count)
   }
@@ -234,6 +234,7 @@ pub fn Survey.record(edit self, unit: Unit, value: F64) fails RecordError {
   if not value.is_finite() { fail :not_finite(unit) }
   @statuses[unit] = :measured(value)
   if value >= @plan.threshold { enqueue(edit @statuses, @layout.neighbors(unit)) }
+  proof pigeonhole_in_range(@statuses.keys(), needed => needed, 0, @layout.unit_count)
 }
 
 // Queues the units that are new, behind those that are already known.
@@ -277,7 +278,11 @@ pub fn Survey.run<E>(edit self, measure: fn(Unit) -> F64 fails E) fails E | Reco
     if (old self).was_requested(unit) { identical(@value_of(unit), (old self).value_of(unit)) }
   }
 
-  while @request() is some(unit) { @record(unit, measure(unit)) }
+  while @request() is some(unit) {
+    decreases @layout.unit_count - @request_count
+
+    @record(unit, measure(unit))
+  }
 }
 
 // Allows this many requests in all, or any number for none. It never lowers the budget.
@@ -350,6 +355,8 @@ fn Survey.clusters(self) -> List<Cluster> {
   proved require every unit in @starting_sample { @value_of(unit) is not none }
 
   claim @are_the_clusters(result)
+  claim terminates
+  claim never panics
 
   var clusters = List<Cluster>(), counted = Set<Unit>()
   for at, start in @starting_sample {
@@ -361,6 +368,7 @@ fn Survey.clusters(self) -> List<Cluster> {
 
     if not counted.add(start) { continue }
     units: List<Unit> = if @is_hit(start) { @patch_around(start, edit counted) } else { [start] }
+    prove every unit in units { @value_of(unit) is not none }
     values = units.map(unit => @value_of(unit) else panic("a cluster's units are all measured"))
     clusters.push(Cluster { units, total: math.exact_sum(values) })
   }
@@ -379,11 +387,13 @@ fn Survey.patch_around(self, start: Unit, edit counted: Set<Unit>) -> List<Unit>
 
   var patch: List<Unit> = [start], explored = 0
   while explored < patch.size {
+    decreases @layout.unit_count - explored
     invariant @are_new_hits(patch, start, old counted, counted)
     invariant patch.first() == start and @is_connected(patch)
     invariant explored <= patch.size
       and every unit in patch[..explored] { @has_hits_around(unit, counted) }
 
+    proof pigeonhole_in_range(patch, unit => unit, 0, @layout.unit_count)
     spec before = patch
     neighbors = @layout.neighbors(patch[explored])
     for at, neighbor in neighbors {

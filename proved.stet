@@ -27,6 +27,9 @@ pub fn run_with_any_answers(edit survey: Survey, answers: [F64]) {
   // It only fails if the measuring does, or gives a value that isn't finite.
   claim if answers.all(answer => answer.is_finite()) { succeeds or fails OutOfAnswers {} }
 
+  claim terminates
+  claim never panics
+
   var crew = Crew { answers }
   survey.run(unit => crew.measure(unit))
 }
@@ -39,6 +42,9 @@ pub fn draw_with_any_numbers(
 ) -> Survey {
   // A number is only refused for being out of range. The call also proves `draw`'s own claims.
   claim if fails BadRandomNumber { number, limit } { not (0 <= number < limit) }
+
+  claim terminates
+  claim never panics
 
   var used = 0
   Survey.draw(layout, size, plan, _ => {

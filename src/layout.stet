@@ -15,6 +15,8 @@ type Shape = line(reach: Size) | grid(Grid) | linked(Map<Unit, Set<Unit>>)
 type Grid { columns: Size, rows: Size, contact: Contact }
 
 pub type Layout { pub readonly unit_count: Size, shape: Shape }
+  claim if @shape is :grid(grid) { @unit_count == grid.columns * grid.rows }
+
   // A unit's neighbors are other units of the layout, and it's a neighbor of each of them.
   claim every unit: Unit {
     every other: Unit {
@@ -158,7 +160,9 @@ pub fn Layout.neighbors(self, unit: Unit) -> List<Unit> {
 
 fn Grid.neighbors(self, cell: Unit) -> List<Unit> {
   require cell >= 0
+  proved require cell < @columns * @rows <= 1 << 56
 
+  claim never panics
   claim every other: Unit { result.has(other) == @borders(cell, other) }
 
   own_row = cell / @columns
