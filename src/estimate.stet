@@ -36,7 +36,9 @@ pub fn from_clusters(take clusters: List<Cluster>, unit_count: Size, sample_size
 
   groups = weighted_by_size.map((size, weighted) => SizeGroup.new(size, weighted))
   total = math.exact_sum(groups.map(group => group.sum)).ldexp(exponent)
-  standard_error = variance(groups, chances, sample_size).sqrt().ldexp(exponent)
+  squared_error = floored(variance(groups, chances, sample_size), rounding_limit(groups, chances))
+    else panic("a variance is never negative by more than rounding")
+  standard_error = squared_error.sqrt().ldexp(exponent)
   if not total.is_finite() or not standard_error.is_finite() { fail Overflow {} }
   Estimate { total, standard_error, clusters }
 }
@@ -73,8 +75,28 @@ fn variance(groups: [SizeGroup], chances: Chances, sample_size: Size) -> F64 {
     }
   }
 
-  // Rounding can leave a variance of 0 slightly negative.
-  max(sum.value(), 0.0)
+  sum.value()
+}
+
+// The most that rounding should move the variance by. Its negative terms can cancel its positive
+// ones, so the error is a share of those. The share grows with the largest cluster, whose chances
+// take a step for each of its units.
+fn rounding_limit(groups: [SizeGroup], chances: Chances) -> F64 {
+  var positive_terms = 0.0, largest_size = 0
+  for group in groups {
+    squares = group.squared_deviations + group.sum * group.sum / F64(group.count)
+    positive_terms += chances.of_missing(group.size) * squares
+    largest_size = max(largest_size, group.size)
+  }
+
+  lost_to_underflow = 1e-290
+  1e-13 * F64(largest_size) * positive_terms + lost_to_underflow
+}
+
+// Rounding can leave a variance that's near 0 slightly negative. Anything lower would be a bug,
+// which mustn't be reported as a standard error of 0, so it gives none.
+fn floored(computed: F64, rounding: F64) -> F64? {
+  if computed >= 0.0 { computed } else if computed >= -rounding { 0.0 } else { none }
 }
 
 // The terms of the variance whose clusters are both in this group.

@@ -1,3 +1,5 @@
+import big { Integer }
+
 // Takes each cluster's size and total. Which units it has makes no difference.
 fn estimate_of(unit_count: Size, sample_size: Size, found: [(Int, F64)]) -> Estimate {
   clusters = found.map(((size, total)) => Cluster { units: List.filled(size, 0), total })
@@ -50,4 +52,134 @@ test "an answer that's too large fails" {
   expect estimate_of(50, 2, [(1, 1e308), (1, 0.0)]) fails Overflow {}
   expect estimate_of(50, 2, [(1, 1e308), (1, -1e308)]) fails Overflow {}
   expect estimate_of(50, 2, [(2, F64.infinity())]) fails Overflow {}
+}
+
+test "only a variance that's negative by rounding is floored" {
+  expect floored(1e-20, 1e-13) == 1e-20 and floored(-1e-13, 1e-13) == 0.0
+  expect floored(each(-2e-13, F64.nan()), 1e-13) is none
+}
+
+test "equal patches in a huge population have almost no error, though rounding makes it negative" {
+  size = each(2, 3, 7)
+  estimate = estimate_of(each(1_000_000_000, 1 << 56), 3, List.filled(3, (size, 3.0)))
+  expect estimate.standard_error <= 1e-7 * estimate.total
+}
+
+// Exact counts of the ordered samples, and of those that miss either or both of two clusters.
+type Misses { all: Integer, first: Integer, second: Integer, both: Integer }
+
+fn ordered_samples(unit_count: Int, sample_size: Int) -> Integer {
+  var count = Integer.from_int(1)
+  for drawn in 0..sample_size { count = count.mul_int(max(unit_count - drawn, 0)) }
+  count
+}
+
+fn Misses.new(unit_count: Int, sample_size: Int, a: Int, b: Int) -> Misses {
+  Misses {
+    all: ordered_samples(unit_count, sample_size),
+    first: ordered_samples(unit_count - a, sample_size),
+    second: ordered_samples(unit_count - b, sample_size),
+    both: ordered_samples(unit_count - a - b, sample_size),
+  }
+}
+
+// The numerator and denominator of the two clusters' factor in the variance.
+fn Misses.pair_factor(self) -> (Integer, Integer) {
+  hit_both = @all.sub(@first).sub(@second).add(@both)
+  (@both.mul(@all).sub(@first.mul(@second)), hit_both.mul(@all))
+}
+
+// Say that two clusters have weighted totals x and y, chances p and q of being missed, and a pair
+// factor f. If (n - 1)² f² <= p q, then their term 2 f x y is at least -(p x² + q y²) / (n - 1). A
+// sample of n gives each cluster at most n - 1 partners, so the pairs can't outweigh the clusters'
+// own terms. So if every pair passes, no totals can make the exact variance negative.
+fn expect_pair_is_outweighed(unit_count: Int, sample_size: Int, a: Int, b: Int) {
+  misses = Misses.new(unit_count, sample_size, a, b)
+  (numerator, denominator) = misses.pair_factor()
+  pair = numerator.mul_int(sample_size - 1).mul(misses.all).pow(2)
+  expect pair.compare(misses.first.mul(misses.second).mul(denominator.pow(2))) <= 0
+}
+
+test "the exact variance is never negative, in any population of up to 30 units" {
+  unit_count = each(2..=30)
+  for sample_size in 2..=unit_count {
+    for a in 1..unit_count {
+      for b in 1..=min(a, unit_count - a) {
+        expect_pair_is_outweighed(unit_count, sample_size, a, b)
+      }
+    }
+  }
+}
+
+type SampleSize = Int where 2 <= it <= 40
+type Magnitude = Int where 0 <= it <= 54
+
+// Generated numbers are mostly small or huge, so this picks one of a chosen magnitude.
+fn number_near(magnitude: Magnitude, bits: u64) -> Int {
+  (1 << magnitude) + Int(bits % u64(1 << magnitude))
+}
+
+test "the exact variance is never negative, in populations of any size" (
+  sample_size: SampleSize,
+  magnitudes: [Magnitude; 3],
+  bits: [u64; 3],
+) {
+  a = number_near(magnitudes[0], bits[0])
+  b = number_near(magnitudes[1], bits[1])
+  others = number_near(magnitudes[2], bits[2]) - 1
+  expect_pair_is_outweighed(max(a + b + others, sample_size), sample_size, a, b)
+}
+
+fn ratio(numerator: Integer, denominator: Integer) -> F64 {
+  numerator.divide_to_float(denominator) else panic("the chances and factors are small numbers")
+}
+
+fn exact_pair_factor(unit_count: Int, sample_size: Int, a: Int, b: Int) -> F64 {
+  (numerator, denominator) = Misses.new(unit_count, sample_size, a, b).pair_factor()
+  ratio(numerator, denominator)
+}
+
+// Works out the variance for a sample whose units each hit a different cluster. The totals are
+// those that make the terms cancel the most, and the textbook's sum over exact factors is the
+// judge.
+fn expect_rounding_is_within_limit(unit_count: Size, sizes: [Size]) {
+  sample_size = sizes.size
+  all = ordered_samples(unit_count, sample_size)
+  missed = sizes.map(size => ratio(ordered_samples(unit_count - size, sample_size), all))
+  weighted = missed.map(chance => if chance > 0.0 { 1.0 / chance.sqrt() } else { 1.0 })
+  var terms = List<F64>(), weighted_by_size = Map<Size, List<F64>>()
+  for at, size in sizes {
+    weighted_by_size.get_or_insert(size, []).push(weighted[at])
+    terms.push(missed[at] * weighted[at] * weighted[at])
+    for other in 0..at {
+      factor = exact_pair_factor(unit_count, sample_size, size, sizes[other])
+      terms.push(2.0 * factor * weighted[at] * weighted[other])
+    }
+  }
+
+  chances = Chances.new(unit_count, sample_size, sizes.max() else 0)
+  groups = weighted_by_size.map((size, values) => SizeGroup.new(size, values))
+  limit = rounding_limit(groups, chances)
+
+  // The limit has room to spare, and is still a tiny share of the terms, which are each about 1.
+  expect variance(groups, chances, sample_size).is_near(math.exact_sum(terms), limit / 10.0)
+  expect limit < 1e-6
+}
+
+type ClusterMagnitude = Int where 0 <= it <= 10
+type MoreClusters = List<(ClusterMagnitude, u64)> where 1 <= it.size <= 8
+
+test "rounding stays within its limit where the terms cancel" (
+  first: (ClusterMagnitude, u64),
+  more: MoreClusters,
+  others: (Magnitude, u64),
+) {
+  sizes: List<Size> =
+    ([first] + more).map(((magnitude, bits)) => Size(number_near(magnitude, bits)))
+  expect_rounding_is_within_limit(sizes.sum() + number_near(others.0, others.1) - 1, sizes)
+}
+
+test "rounding stays within its limit for a patch of a million units" {
+  unit_count = each(1_000_100, 3_000_000, 1_000_000_000_000, 1 << 56)
+  expect_rounding_is_within_limit(unit_count, [1_000_000, each(1, 7)])
 }
