@@ -55,3 +55,25 @@ test "any seven units, with any neighbors" (
     expect_unbiased(layout, values.map(value => F64(value)), F64(threshold), sample_size)
   }
 }
+
+test "over all sequences of random numbers, a survey starts from every sample equally often" {
+  size = each(2..=6)
+  var times_drawn = Map<List<Unit>, Int>(), sequence = 0
+  loop {
+    // The digits of `sequence`, in a mixed radix, are the random numbers. Any that are left over
+    // show that the sequences have begun to repeat.
+    var digits = sequence
+    survey = Survey.draw(Layout.grid(3, 2), size, Plan { threshold: 1.0 }, limit => {
+      digit = digits % limit
+      digits /= limit
+      digit
+    })
+
+    if digits > 0 { break }
+    times_drawn.increment(survey.starting_sample.sorted())
+    sequence += 1
+  }
+
+  samples = samples_of(6, size)
+  expect samples.all(sample => (times_drawn.get(sample) else 0) * samples.size == sequence)
+}
