@@ -3,6 +3,7 @@
 ## Open questions about the spec
 - **Which estimator?** The spec asks for weighted clusters that allow for big patches being easier to hit. That's read as Thompson's (1990) Horvitz-Thompson estimator, with a starting sample drawn without replacement.
 - **What does an incomplete result hold?** It lists the units that are still needed. Once the starting sample is measured, it also has a provisional estimate, which treats each open patch as if it ended where the measuring did. That one may be biased.
+- **Should a budget limit memory too?** It doesn't, because that list can be far longer than the budget when a hit has millions of neighbors. Limiting it would mean cutting the list short, or giving it on demand, and either would change what callers get.
 - **May neighbors be one-way?** No. A patch's chance of being hit couldn't then be worked out from what was measured, so such lists are refused.
 
 ## Rules that must always hold

@@ -48,7 +48,10 @@ Units are numbered from 0, and a value is any finite F64.
 | `survey.raise_budget_to(budget)` | Lets a survey that ran out go on. |
 | `survey.outcome()` | Gives `:complete` with the `total`, `standard_error` and `clusters`, or `:incomplete` with the `unmeasured` units and a `provisional` estimate. It fails if a figure overflows an F64. |
 
-A survey's time and memory depend on the units that it requests, and not on the size of the population. Two million units take about a second and 200 MB.
+## Time and memory
+- **Memory** depends on the units that a survey *needs*, which are the starting sample and every neighbor of a hit, and not on the size of the population. A complete survey requests all of those, and two million take about a second and 200 MB.
+- **A budget limits the measuring, and not the memory,** since an incomplete result lists every unit that's needed. On a line with a `reach` of 5 million, one hit needs at least 5 million units, and takes about 300 MB even with a budget of 10.
+- **Time** grows with the number of hits times the neighbors that each has. 10,000 hits with a `reach` of 10,000 take about 2 s. For a long reach, group the records into blocks, and make each block a unit.
 
 ## Reading the result
 - A provisional estimate may be biased either way. Raise the budget and finish the survey. Drawing again until one completes is biased too, since it favors samples that miss the big patches.

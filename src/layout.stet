@@ -38,7 +38,8 @@ pub LayoutError is Shown {
   }
 }
 
-// Units in a row, such as the records of a file. Those at most `reach` apart are neighbors.
+// Units in a row, such as the records of a file. Those at most `reach` apart are neighbors. A
+// survey keeps every neighbor of a hit, whatever its budget, so a long reach costs time and memory.
 pub fn Layout.line(unit_count: Size, reach: Size = 1) -> Layout {
   claim result.unit_count == unit_count
   claim every a in 0..unit_count {
