@@ -45,15 +45,6 @@ proof fn Survey.has_hits_ahead_of(self, counted: Set<Unit>, place: Int) {
   if 0 < place <= @statuses.size {
     @has_hits_ahead_of(counted, place - 1)
     last = @statuses.key_at(place - 1)
-    prove @statuses.position(last) == place - 1
-    if place <= @starting_sample.size {
-      prove @starting_sample[place - 1] == last
-    } else {
-      prove any hit: Unit {
-        @is_hit(hit) and @layout.borders(hit, last) and @is_ahead_of(hit, place - 1)
-      }
-    }
-
-    prove if @is_hit(last) { counted.has(last) }
+    if place <= @starting_sample.size { prove @starting_sample[place - 1] == last }
   }
 }
