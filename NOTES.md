@@ -14,6 +14,10 @@
 5. I'm never asked for more units than my budget allows.
 6. Averaged over all starting samples, the estimate is the true total, and the squared standard error is the estimate's true variance.
 7. If my random numbers are fair, every starting sample is equally likely.
+8. Every hit and every starting unit counts toward my estimate, and each patch counts as one whole cluster, with the sum of its values.
+9. While there's budget left and a needed unit hasn't been requested, I'm asked for one.
+10. A layout has just the neighbors that I described, and they're mutual.
+11. A variance that's negative by more than rounding is never reported as a standard error of 0.
 
 ## Other rules
 - A unit that's listed as its own neighbor, or a neighbor that's listed twice, is accepted and changes nothing.

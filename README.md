@@ -58,15 +58,28 @@ Units are numbered from 0, and a value is any finite F64.
 - If every starting unit is 0, the result is 0 ± 0. That doesn't show that there's nothing to find. The standard error is also rough when only a few patches were hit.
 
 ## What's proved
-- No unit is requested twice, and the requests never exceed the budget.
-- A unit is requested only if it's in the starting sample or is a hit's neighbor.
-- A result is complete exactly when the starting sample and every neighbor of every hit have been measured.
-- An estimate's clusters hold only hits and starting units, and no unit twice. So a bordering unit is in one only if it was in the starting sample.
+- **Layouts.** Neighbors are always mutual. A line, a grid, and a layout from pairs or lists have just the neighbors that you described. One is refused only for a unit that doesn't exist, a one-way list or more than 2^56 cells.
+- **Starting.** `from_sample` succeeds exactly when the sample's units are different and in the layout, there are at least 2 or else all of them, the budget covers them, and the threshold is a number. `draw` judges a plan the same way, and starts from as many different units as you asked for.
+- **Requests.** No unit is requested twice, and the requests never exceed the budget. The starting sample comes first, and any other unit is a hit's neighbor. `request` gives none exactly when the budget is spent or every unit that's needed so far has been requested.
+- **Values.** `record` accepts exactly a finite value for an awaited unit, and that value never changes. The unit is then a hit exactly if it meets the threshold. Raising the budget never lowers it, and changes nothing else.
+- **`run`** measures each unit that it requests once, and records that answer for that unit. Unless your measuring fails or gives a value that isn't finite, it stops only when `request` would give none.
+- **Results.** A result is complete exactly when the starting sample and every neighbor of every hit have been measured. Otherwise it lists just the missing ones, and has a provisional estimate exactly if the starting sample is measured.
+- **Clusters.** Every hit and every starting unit is in exactly one of an estimate's clusters, and no other unit is in any. So a bordering unit counts only if it was in the starting sample. A cluster is either one starting unit below the threshold, or one whole connected patch of the hits found so far, with a starting unit in it. Its total is the sum of its values, by `math.exact_sum`.
+- **Ending.** `draw`, `run` and the search for clusters always end, and never panic.
+
+### Where the proofs stop
+- **At your closures.** Stet proves `draw` and `run` only for the closures that this project passes them. Those in proved.stet give any series of answers, and can fail at any point. Your own closure isn't looked at, so it may still panic, never return, or give numbers that aren't fair. To have a rule proved with it, put a claim on your function that makes the call.
+- **At the clusters.** Nothing about the weights, the estimated total or the standard error is proved. Nor is it proved that `outcome` succeeds, so the proofs about results cover the calls that do.
+- **At time and memory.** No proof limits either, or rules out running out of memory.
 
 ## What's only tested
-- **The arithmetic.** Over every possible starting sample of many small populations, the estimates average to the true total, and the squared standard errors to the true variance. That also covers grouping hits into patches. Large cases are compared with exact fractions, and test/large.stet surveys millions of units.
+- **The arithmetic.** Over every possible starting sample of many small populations, the estimates average to the true total, and the squared standard errors to the true variance. Large cases are compared with exact fractions, and test/large.stet surveys millions of units. That `outcome` fails only on an overflow is also just tested.
+- **That the exact variance is never negative,** whatever the values. That's worked out in exact integers for every population of up to 30 units, and for generated ones of up to 2^56 units with samples of up to 40. The rounding error is compared with exact fractions where the variance's terms cancel the most.
 - **The fairness of the draw,** over every sequence of random numbers for up to 7 units.
-- That a survey keeps requesting while it has budget and units to ask for, that `run` measures each requested unit once, and what an incomplete result lists. These are compared with a slow model.
-- That a layout has the neighbors that you described.
+- Which reason a refusal gives, and that a unit stays awaited if measuring it fails.
 
-Plans, neighbor lists, random numbers and values are checked as they come in, and a bad one fails with a reason.
+Surveys whose requests, answers and budget raises come in any order are also compared with a slow model.
+
+## What's checked on every call
+- Plans, neighbor lists, random numbers and values are checked as they come in, and a bad one fails with a reason.
+- Rounding can leave a variance slightly negative, and that gives a standard error of 0. If one were negative by more than rounding, `outcome` would panic. No input is known to do that. The limit is 1e-13 of the variance's positive terms, for each unit of the largest cluster.
