@@ -100,6 +100,12 @@ test "a plan that can't give an estimate is refused" {
   ) fails PlanError.threshold_is_nan
 }
 
+test "a plan is refused before any of its sample is drawn, however large that is" {
+  layout = Layout.line(1 << 56)
+  over_budget = Plan { threshold: 1.0, budget: 10 }
+  expect Survey.draw(layout, 1 << 40, over_budget, _ => -1) fails PlanError.budget_too_small
+}
+
 test "the sample that's drawn is requested first" (seed: u32) {
   var rng = random.new(seed)
   var survey = Survey.draw(Layout.line(10), 4, Plan { threshold: 5.0 }, n => rng.below(n))
