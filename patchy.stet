@@ -130,8 +130,7 @@ pub fn Survey.draw<E>(
   plan: Plan,
   random_below: fn(Int) -> Int fails E,
 ) -> Survey fails E | PlanError | BadRandomNumber {
-  claim if succeeds { can_start(old layout, sample_size, plan) }
-  claim if fails PlanError(_) { not can_start(old layout, sample_size, plan) }
+  claim (fails PlanError(_)) == not can_start(old layout, sample_size, plan)
   claim if succeeds {
     result.starting_sample.size == sample_size and result.request_count == 0
   }

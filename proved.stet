@@ -34,21 +34,29 @@ pub fn run_with_any_answers(edit survey: Survey, answers: [F64]) {
   survey.run(unit => crew.measure(unit))
 }
 
+type Dice { numbers: List<Int>, used: Size = 0 }
+
+fn Dice.roll(edit self) -> Int {
+  number = @numbers.get(@used) else fail OutOfAnswers {}
+  @used += 1
+  number
+}
+
 pub fn draw_with_any_numbers(
   take layout: Layout,
   size: Size,
   plan: Plan,
   numbers: [Int],
 ) -> Survey {
+  // No random number is spent on a plan that's going to be refused.
+  claim before Dice.roll(_) { patchy.can_start(old layout, size, plan) }
+
   // A number is only refused for being out of range. The call also proves `draw`'s own claims.
   claim if fails BadRandomNumber { number, limit } { not (0 <= number < limit) }
 
   claim terminates
   claim never panics
 
-  var used = 0
-  Survey.draw(layout, size, plan, _ => {
-    used += 1
-    numbers.get(used - 1) else fail OutOfAnswers {}
-  })
+  var dice = Dice { numbers }
+  Survey.draw(layout, size, plan, _ => dice.roll())
 }
