@@ -59,7 +59,7 @@ Units are numbered from 0, and a value is any finite F64.
 
 ## What's proved
 - **Layouts.** Neighbors are always mutual. A line, a grid, and a layout from pairs or lists have just the neighbors that you described. One is refused only for a unit that doesn't exist, a one-way list or more than 2^56 cells.
-- **Starting.** `from_sample` succeeds exactly when the sample's units are different and in the layout, there are at least 2 or else all of them, the budget covers them, and the threshold is a number. `draw` judges a plan the same way, and starts from as many different units as you asked for.
+- **Starting.** `from_sample` succeeds exactly when the sample's units are different and in the layout, there are at least 2 or else all of them, the budget covers them, and the threshold is a number. `draw` judges a plan the same way, before it asks for any random number, and starts from as many different units as you asked for.
 - **Requests.** No unit is requested twice, and the requests never exceed the budget. The starting sample comes first, and any other unit is a hit's neighbor. `request` gives none exactly when the budget is spent or every unit that's needed so far has been requested.
 - **Values.** `record` accepts exactly a finite value for an awaited unit, and that value never changes. The unit is then a hit exactly if it meets the threshold. Raising the budget never lowers it, and changes nothing else.
 - **`run`** measures each unit that it requests once, and records that answer for that unit. Unless your measuring fails or gives a value that isn't finite, it stops only when `request` would give none.

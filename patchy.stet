@@ -140,6 +140,7 @@ pub fn Survey.draw<E>(
   }
 
   if sample_size > layout.unit_count { fail PlanError.sample_too_large }
+  plan.check(sample_size, layout.unit_count)
   sample = draw.without_replacement(layout.unit_count, sample_size, random_below)
   Survey.from_sample(layout, sample.keys(), plan)
 }
@@ -167,9 +168,7 @@ pub fn Survey.from_sample(take layout: Layout, sample: [Unit], plan: Plan) -> Su
     identical(result.plan, plan) and identical(result.layout, old layout)
   }
 
-  if plan.threshold.is_nan() { fail :threshold_is_nan }
-  if sample.size < min(2, layout.unit_count) { fail :sample_too_small }
-  if plan.budget is some(budget) and budget < sample.size { fail :budget_too_small }
+  plan.check(sample.size, layout.unit_count)
 
   var statuses = Map<Unit, Status>()
   for at, unit in sample {
@@ -182,6 +181,12 @@ pub fn Survey.from_sample(take layout: Layout, sample: [Unit], plan: Plan) -> Su
 
   proof pigeonhole_in_range(sample, unit => unit, 0, layout.unit_count)
   Survey { layout, plan, starting_sample: sample, request_count: 0, statuses }
+}
+
+fn Plan.check(self, sample_size: Size, unit_count: Size) fails PlanError {
+  if @threshold.is_nan() { fail :threshold_is_nan }
+  if sample_size < min(2, unit_count) { fail :sample_too_small }
+  if @budget is some(budget) and budget < sample_size { fail :budget_too_small }
 }
 
 // Returns the next unit to measure, and charges it to the budget. Several may be awaited at once.
