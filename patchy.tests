@@ -155,6 +155,25 @@ test "a provisional estimate has the part of an open patch that was measured" {
   expect found.total.is_near(14.0 * 45.0 / 17.0, 1e-12)
 }
 
+test "an open patch is reported even if its provisional estimate overflows" {
+  values = [1e308, 1.0, 1.0, 1.0, 0.0, 0.0]
+  var survey = Survey.from_sample(Layout.line(6), [0, 5], Plan { threshold: 1.0, budget: 2 })
+  survey.run(unit => values[unit])
+  expect survey.outcome() == :incomplete(Shortfall { unmeasured: [1], provisional: none })
+
+  // The whole patch is hit by 14 of the 15 possible samples, so its weight is far smaller.
+  survey.raise_budget_to(none)
+  survey.run(unit => values[unit])
+  :complete(found) = survey.outcome() else panic("it should be complete")
+  expect (found.total / 1e308).is_near(15.0 / 14.0, 1e-12)
+}
+
+test "a complete result fails if its total overflows" {
+  var survey = survey_of_records([0, 9])
+  survey.run(_ => -1e308)
+  expect survey.outcome() fails Overflow {}
+}
+
 test "there's no estimate until the starting sample is measured" {
   var survey = survey_of_records([9, 0])
   expect survey.request() == 9 and survey.request() == 0
