@@ -337,11 +337,9 @@ pub fn Survey.outcome(self) -> Outcome fails Overflow {
     }
   }
 
-  claim if succeeds {
-    (result is :complete(_)) == every unit: Unit {
-      if @needs(unit) { @value_of(unit) is not none }
-    }
-  }
+  // Whatever the values, a survey that still needs one is reported as incomplete.
+  claim (succeeds and result is :incomplete(_))
+    == any unit: Unit { @needs(unit) and @value_of(unit) is none }
 
   unmeasured = @statuses.keys().filter(unit => @value_of(unit) is none)
   if @starting_sample.any(unit => @value_of(unit) is none) {
