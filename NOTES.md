@@ -2,7 +2,7 @@
 
 ## Open questions about the spec
 - **Which estimator?** The spec asks for weighted clusters that allow for big patches being easier to hit. That's read as Thompson's (1990) Horvitz-Thompson estimator, with a starting sample drawn without replacement.
-- **What does an incomplete result hold?** It lists the units that are still needed. Once the starting sample is measured, it also has a provisional estimate, which treats each open patch as if it ended where the measuring did. That one may be biased.
+- **What does an incomplete result hold?** It lists the units that are still needed. Once the starting sample is measured, it also has a provisional estimate, which treats each open patch as if it ended where the measuring did. That one may be biased, and is left out if it overflows.
 - **Should a budget limit memory too?** It doesn't, because that list can be far longer than the budget when a hit has millions of neighbors. Limiting it would mean cutting the list short, or giving it on demand, and either would change what callers get.
 - **May neighbors be one-way?** No. A patch's chance of being hit couldn't then be worked out from what was measured, so such lists are refused.
 
@@ -10,7 +10,7 @@
 1. I'm never asked for the same unit twice.
 2. I'm only asked for a unit that's in the starting sample, or next to one that met the threshold.
 3. A unit below the threshold counts toward my estimate only if it was in the starting sample, and no unit counts twice.
-4. My result is called complete exactly when the starting sample is measured and every patch that was found is enclosed.
+4. My result is called incomplete exactly when a starting unit isn't measured or a patch that was found is open, whatever the values.
 5. I'm never asked for more units than my budget allows.
 6. Averaged over all starting samples, the estimate is the true total, and the squared standard error is the estimate's true variance.
 7. If my random numbers are fair, every starting sample is equally likely.

@@ -46,7 +46,7 @@ Units are numbered from 0, and a value is any finite F64.
 | `survey.request()`, `survey.record(unit, value)` | Do the same a step at a time. Several units can be out at once, and come back in any order. |
 | `survey.awaited()`, `value_of(unit)`, `is_hit(unit)` | Say what's still out, and what came back. |
 | `survey.raise_budget_to(budget)` | Lets a survey that ran out go on. |
-| `survey.outcome()` | Gives `:complete` with the `total`, `standard_error` and `clusters`, or `:incomplete` with the `unmeasured` units and a `provisional` estimate. It fails if a figure overflows an F64. |
+| `survey.outcome()` | Gives `:complete` with the `total`, `standard_error` and `clusters`, or `:incomplete` with the `unmeasured` units and a `provisional` estimate. If a figure overflows an F64, a complete result fails, and an incomplete one has no provisional estimate. |
 
 ## Time and memory
 - **Memory** depends on the units that a survey *needs*, which are the starting sample and every neighbor of a hit, and not on the size of the population. A complete survey requests all of those, and two million take about a second and 200 MB.
@@ -63,17 +63,17 @@ Units are numbered from 0, and a value is any finite F64.
 - **Requests.** No unit is requested twice, and the requests never exceed the budget. The starting sample comes first, and any other unit is a hit's neighbor. `request` gives none exactly when the budget is spent or every unit that's needed so far has been requested.
 - **Values.** `record` accepts exactly a finite value for an awaited unit, and that value never changes. The unit is then a hit exactly if it meets the threshold. Raising the budget never lowers it, and changes nothing else.
 - **`run`** measures each unit that it requests once, and records that answer for that unit. Unless your measuring fails or gives a value that isn't finite, it stops only when `request` would give none.
-- **Results.** A result is complete exactly when the starting sample and every neighbor of every hit have been measured. Otherwise it lists just the missing ones, and has a provisional estimate exactly if the starting sample is measured.
+- **Results.** `outcome` gives an incomplete result exactly when a starting unit or a neighbor of a hit hasn't been measured. That lists just the missing ones, and has a provisional estimate exactly if the starting sample is measured and the arithmetic reports no overflow.
 - **Clusters.** Every hit and every starting unit is in exactly one of an estimate's clusters, and no other unit is in any. So a bordering unit counts only if it was in the starting sample. A cluster is either one starting unit below the threshold, or one whole connected patch of the hits found so far, with a starting unit in it. Its total is the sum of its values, by `math.exact_sum`.
 - **Ending.** `draw`, `run` and the search for clusters always end, and never panic.
 
 ### Where the proofs stop
 - **At your closures.** Stet proves `draw` and `run` only for the closures that this project passes them. Those in proved.stet give any series of answers, and can fail at any point. Your own closure isn't looked at, so it may still panic, never return, or give numbers that aren't fair. To have a rule proved with it, put a claim on your function that makes the call.
-- **At the clusters.** Nothing about the weights, the estimated total or the standard error is proved. Nor is it proved that `outcome` succeeds, so the proofs about results cover the calls that do.
+- **At the clusters.** Nothing about the weights, the estimated total or the standard error is proved. Nor is it proved that the arithmetic never panics, or that it succeeds for a complete survey.
 - **At time and memory.** No proof limits either, or rules out running out of memory.
 
 ## What's only tested
-- **The arithmetic.** Over every possible starting sample of many small populations, the estimates average to the true total, and the squared standard errors to the true variance. Large cases are compared with exact fractions, and test/large.stet surveys millions of units. That `outcome` fails only on an overflow is also just tested.
+- **The arithmetic.** Over every possible starting sample of many small populations, the estimates average to the true total, and the squared standard errors to the true variance. Large cases are compared with exact fractions, and test/large.stet surveys millions of units. That an overflow is only reported for a figure that's too large is also just tested.
 - **That the exact variance is never negative,** whatever the values. That's worked out in exact integers for every population of up to 30 units, and for generated ones of up to 2^56 units with samples of up to 40. The rounding error is compared with exact fractions where the variance's terms cancel the most.
 - **The fairness of the draw,** over every sequence of random numbers for up to 7 units.
 - Which reason a refusal gives, and that a unit stays awaited if measuring it fails.

@@ -34,7 +34,7 @@ pub data Shortfall {
   unmeasured: List<Unit>,
 
   // This treats each open patch as if it ended where the measuring did, so it may be biased either
-  // way. It's none until the starting sample is measured.
+  // way. It's none until the starting sample is measured, and while it's too large for an F64.
   provisional: Estimate?,
 }
 
@@ -328,7 +328,9 @@ pub fn Survey.outcome(self) -> Outcome fails Overflow {
   }
 
   claim if succeeds and result is :incomplete(shortfall) {
-    (shortfall.provisional is none) == any unit in @starting_sample { @value_of(unit) is none }
+    (shortfall.provisional is none)
+      == (estimate.from_clusters failed Overflow {}
+        or any unit in @starting_sample { @value_of(unit) is none })
   }
 
   claim if succeeds and result is :incomplete(shortfall) {
@@ -346,7 +348,14 @@ pub fn Survey.outcome(self) -> Outcome fails Overflow {
     return :incomplete(Shortfall { unmeasured, provisional: none })
   }
 
-  found = estimate.from_clusters(@clusters(), @layout.unit_count, @starting_sample.size)
+  clusters = @clusters()
+  found = estimate.from_clusters(clusters, @layout.unit_count, @starting_sample.size) catch e {
+    if unmeasured.is_empty() { fail e }
+
+    // The final figures may still fit, since a patch's weight falls as more of it is found.
+    return :incomplete(Shortfall { unmeasured, provisional: none })
+  }
+
   if unmeasured.is_empty() { return :complete(found) }
   :incomplete(Shortfall { unmeasured, provisional: found })
 }
