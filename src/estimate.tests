@@ -37,6 +37,25 @@ test "a small spread isn't lost beside a large mean" {
   expect estimate.standard_error.is_near(error_of_two_apart, 1e-5)
 }
 
+test "a sample of all but one unit keeps the standard error's digits" {
+  found: List<(Int, F64)> = List.filled(99_997, (1, 1.0)) + [(2, 2.0)]
+  estimate = estimate_of(100_000, 99_999, found)
+  expect (estimate.standard_error / 0.004472158315399832).is_near(1.0, 1e-9)
+}
+
+// The same survey as above, but with too many clusters to list. Its variance is about 2 / N.
+test "a sample of all but one of 300 million units doesn't have a negative variance" {
+  unit_count = 300_000_000
+  ones = unit_count - 3
+  groups = [
+    SizeGroup { size: 1, count: ones, sum: F64(ones), squared_deviations: 0.0 },
+    SizeGroup.new(2, [2.0]),
+  ]
+
+  computed = variance(groups, Chances.new(unit_count, unit_count - 1, 2), unit_count - 1)
+  expect (computed * F64(unit_count)).is_near(2.0, 1e-4)
+}
+
 test "what can't be missed has no error" {
   expect estimate_of(0, 0, []).matches(0.0, 0.0)
   expect estimate_of(1, 1, [(1, 4.0)]).matches(4.0, 0.0)
