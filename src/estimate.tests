@@ -112,11 +112,10 @@ fn Misses.pair_factor(self) -> (Integer, Integer) {
 // factor f. If (n - 1)² f² <= p q, then their term 2 f x y is at least -(p x² + q y²) / (n - 1). A
 // sample of n gives each cluster at most n - 1 partners, so the pairs can't outweigh the clusters'
 // own terms. So if every pair passes, no totals can make the exact variance negative.
-fn expect_pair_is_outweighed(unit_count: Int, sample_size: Int, a: Int, b: Int) {
-  misses = Misses.new(unit_count, sample_size, a, b)
-  (numerator, denominator) = misses.pair_factor()
-  pair = numerator.mul_int(sample_size - 1).mul(misses.all).pow(2)
-  expect pair.compare(misses.first.mul(misses.second).mul(denominator.pow(2))) <= 0
+fn Misses.expect_pair_is_outweighed(self, sample_size: Int) {
+  (numerator, denominator) = @pair_factor()
+  pair = numerator.mul_int(sample_size - 1).mul(@all).pow(2)
+  expect pair.compare(@first.mul(@second).mul(denominator.pow(2))) <= 0
 }
 
 test "the exact variance is never negative, in any population of up to 30 units" {
@@ -124,7 +123,7 @@ test "the exact variance is never negative, in any population of up to 30 units"
   for sample_size in 2..=unit_count {
     for a in 1..unit_count {
       for b in 1..=min(a, unit_count - a) {
-        expect_pair_is_outweighed(unit_count, sample_size, a, b)
+        Misses.new(unit_count, sample_size, a, b).expect_pair_is_outweighed(sample_size)
       }
     }
   }
@@ -146,15 +145,16 @@ test "the exact variance is never negative, in populations of any size" (
   a = number_near(magnitudes[0], bits[0])
   b = number_near(magnitudes[1], bits[1])
   others = number_near(magnitudes[2], bits[2]) - 1
-  expect_pair_is_outweighed(max(a + b + others, sample_size), sample_size, a, b)
+  unit_count = max(a + b + others, sample_size)
+  Misses.new(unit_count, sample_size, a, b).expect_pair_is_outweighed(sample_size)
 }
 
 fn ratio(numerator: Integer, denominator: Integer) -> F64 {
   numerator.divide_to_float(denominator) else panic("the chances and factors are small numbers")
 }
 
-fn exact_pair_factor(unit_count: Int, sample_size: Int, a: Int, b: Int) -> F64 {
-  (numerator, denominator) = Misses.new(unit_count, sample_size, a, b).pair_factor()
+fn Misses.rounded_pair_factor(self) -> F64 {
+  (numerator, denominator) = @pair_factor()
   ratio(numerator, denominator)
 }
 
@@ -171,7 +171,7 @@ fn expect_rounding_is_within_limit(unit_count: Size, sizes: [Size]) {
     weighted_by_size.get_or_insert(size, []).push(weighted[at])
     terms.push(missed[at] * weighted[at] * weighted[at])
     for other in 0..at {
-      factor = exact_pair_factor(unit_count, sample_size, size, sizes[other])
+      factor = Misses.new(unit_count, sample_size, size, sizes[other]).rounded_pair_factor()
       terms.push(2.0 * factor * weighted[at] * weighted[other])
     }
   }
@@ -201,4 +201,55 @@ test "rounding stays within its limit where the terms cancel" (
 test "rounding stays within its limit for a patch of a million units" {
   unit_count = each(1_000_100, 3_000_000, 1_000_000_000_000, 1 << 56)
   expect_rounding_is_within_limit(unit_count, [1_000_000, each(1, 7)])
+}
+
+// Counts the ways to place the clusters' units, and not the samples. That gives the same chances,
+// and is quick for small clusters, however large the sample is.
+fn Misses.by_placing(unit_count: Int, sample_size: Int, a: Int, b: Int) -> Misses {
+  unsampled = unit_count - sample_size
+  Misses {
+    all: ordered_samples(unit_count, a + b),
+    first: ordered_samples(unsampled, a).mul(ordered_samples(unit_count - a, b)),
+    second: ordered_samples(unsampled, b).mul(ordered_samples(unit_count - b, a)),
+    both: ordered_samples(unsampled, a + b),
+  }
+}
+
+type SmallSize = Int where 1 <= it <= 4
+type CountMagnitude = Int where 0 <= it <= 50
+
+// The sample has one unit from each of many clusters of two sizes, and it may have their others.
+test "rounding stays within its limit, whatever share of the population is sampled" (
+  sizes: [SmallSize; 2],
+  magnitudes: [CountMagnitude; 3],
+  bits: [u64; 3],
+  are_clusters_sampled_whole: Bool,
+) {
+  a = sizes[0]
+  b = sizes[0] + sizes[1]
+  counts = [number_near(magnitudes[0], bits[0]) + 1, number_near(magnitudes[1], bits[1]) + 1]
+  in_clusters = a * counts[0] + b * counts[1]
+  unit_count = in_clusters + number_near(magnitudes[2], bits[2])
+  sample_size = if are_clusters_sampled_whole { in_clusters } else { counts.sum() }
+
+  // As above, the totals are those that make the terms cancel the most.
+  var groups = List<SizeGroup>(), terms = List<F64>()
+  for at, size in [a, b] {
+    count = counts[at]
+    misses = Misses.by_placing(unit_count, sample_size, size, size)
+    missed = ratio(misses.first, misses.all)
+    weighted = if missed > 0.0 { 1.0 / missed.sqrt() } else { 1.0 }
+    sum = F64(count) * weighted
+    groups.push(SizeGroup { size, count, sum, squared_deviations: 0.0 })
+    terms.push((missed + F64(count - 1) * misses.rounded_pair_factor()) * sum * weighted)
+  }
+
+  between = Misses.by_placing(unit_count, sample_size, a, b)
+  between.expect_pair_is_outweighed(sample_size)
+  terms.push(2.0 * between.rounded_pair_factor() * groups[0].sum * groups[1].sum)
+
+  chances = Chances.new(unit_count, sample_size, b)
+  limit = rounding_limit(groups, chances)
+  expect variance(groups, chances, sample_size).is_near(math.exact_sum(terms), limit / 4.0)
+  expect limit < 1e-12 * F64(counts.sum())
 }
