@@ -74,7 +74,7 @@ Units are numbered from 0, and a value is any finite F64.
 
 ## What's only tested
 - **The arithmetic.** Over every possible starting sample of many small populations, the estimates average to the true total, and the squared standard errors to the true variance. Large cases are compared with exact fractions, and test/large.stet surveys millions of units. That an overflow is only reported for a figure that's too large is also just tested.
-- **That the exact variance is never negative,** whatever the values. That's worked out in exact integers for every population of up to 30 units, and for generated ones of up to 2^56 units with samples of up to 40. The rounding error is compared with exact fractions where the variance's terms cancel the most.
+- **That the exact variance is never negative,** whatever the values. That's worked out in exact integers for every population of up to 30 units, and for generated ones of up to 2^56 units, with either samples of up to 40 or clusters of up to 8 units. The rounding error is compared with exact fractions where the variance's terms cancel the most, from tiny samples to those that leave out one unit.
 - **The fairness of the draw,** over every sequence of random numbers for up to 7 units.
 - Which reason a refusal gives, and that a unit stays awaited if measuring it fails.
 

@@ -22,7 +22,13 @@ pub fn Chances.new(unit_count: Size, sample_size: Size, largest_size: Size) -> C
     corrections.push(corrections[i] + (-sampled_odds * F64(i) / F64(unit_count - i)).log1p())
   }
 
-  log_of_missing_one = (-F64(sample_size) / F64(unit_count)).log1p()
+  // This starts from the smaller share, since rounding one that's near 1 loses the other's digits.
+  log_of_missing_one = if sample_size <= unsampled {
+    (-F64(sample_size) / F64(unit_count)).log1p()
+  } else {
+    (F64(unsampled) / F64(unit_count)).ln()
+  }
+
   Chances { unsampled, log_of_missing_one, corrections }
 }
 
