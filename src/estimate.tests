@@ -1,4 +1,6 @@
 import big { Integer }
+import sim
+import tasks
 
 // Takes each cluster's size and total. Which units it has makes no difference.
 fn estimate_of(unit_count: Size, sample_size: Size, found: [(Int, F64)]) -> Estimate {
@@ -76,6 +78,13 @@ test "an answer that's too large fails" {
 test "only a variance that's negative by rounding is floored" {
   expect floored(1e-20, 1e-13) == 1e-20 and floored(-1e-13, 1e-13) == 0.0
   expect floored(each(-2e-13, F64.nan()), 1e-13) is none
+}
+
+// No survey gets here, since a sample of 2 can't hit 3 clusters.
+test "a variance that's really negative isn't reported as a standard error of 0" {
+  sim.allow_panics(1)
+  impossible: List<(Int, F64)> = List.filled(3, (2, 3.0))
+  expect tasks.isolated(() => estimate_of(1000, 2, impossible)) fails tasks.StopReport { .. }
 }
 
 test "equal patches in a huge population have almost no error, though rounding makes it negative" {
