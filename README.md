@@ -49,13 +49,14 @@ Units are numbered from 0, and a value is any finite F64.
 | `survey.outcome()` | Gives `:complete` with the `total`, `standard_error` and `clusters`, or `:incomplete` with the `unmeasured` units and a `provisional` estimate. If a figure overflows an F64, a complete result fails, and an incomplete one has no provisional estimate. |
 
 ## Time and memory
-- **Memory** depends on the units that a survey *needs*, which are the starting sample and every neighbor of a hit, and not on the size of the population. A complete survey requests all of those, and two million take about a second and 200 MB.
-- **A budget limits the measuring, and not the memory,** since an incomplete result lists every unit that's needed. On a line with a `reach` of 5 million, one hit needs at least 5 million units, and takes about 300 MB even with a budget of 10.
-- **Time** grows with the number of hits times the neighbors that each has. 10,000 hits with a `reach` of 10,000 take about 2 s. For a long reach, group the records into blocks, and make each block a unit.
+- **Memory** depends on the units that a survey *needs*, which are the starting sample and every neighbor of a hit, and not on the size of the population. A complete survey requests all of those, and two million take about a second and 150 to 300 MB.
+- **A budget limits the measuring, and not the memory,** since an incomplete result lists every unit that's needed. On a line with a `reach` of 5 million, one hit needs up to 10 million units, and takes about 550 MB even with a budget of 10.
+- **Time** grows with the number of hits times the neighbors that each has. 10,000 hits with a `reach` of 10,000 take 1 to 2 s, and 40,000 with a `reach` of 40,000 take about 25 s. For a long reach, group the records into blocks, and make each block a unit.
 
 ## Reading the result
 - A provisional estimate may be biased either way. Raise the budget and finish the survey. Drawing again until one completes is biased too, since it favors samples that miss the big patches.
 - If every starting unit is 0, the result is 0 ± 0. That doesn't show that there's nothing to find. The standard error is also rough when only a few patches were hit.
+- A standard error that's tiny beside the total may be mostly rounding, and may even show as 0. That starts at about 1e-7 of the total, or 1e-5 with a patch of a million units.
 
 ## What's proved
 - **Layouts.** Neighbors are always mutual. A line, a grid, and a layout from pairs or lists have just the neighbors that you described. One is refused only for a unit that doesn't exist, a one-way list or more than 2^56 cells.
