@@ -1,25 +1,29 @@
 # Notes
 
 ## Open questions about the spec
-- **Which estimator?** The spec asks for weighted clusters that allow for big patches being easier to hit. That's read as Thompson's (1990) Horvitz-Thompson estimator, with a starting sample drawn without replacement.
-- **What does an incomplete result hold?** It lists the units that are still needed. Once the starting sample is measured, it also has a provisional estimate, which treats each open patch as if it ended where the measuring did. That one may be biased, and is left out if it overflows.
-- **Should a budget limit memory too?** It doesn't, because that list can be far longer than the budget when a hit has millions of neighbors. With a `reach` of 50 million and a budget of 10, one hit takes 2.5 GB or more, and a far longer reach would run out of memory. Limiting it would mean cutting the list short, or giving it on demand, and either would change what callers get.
-- **Does a long reach have to be fast?** Each hit's neighbors are gone through one by one, so 40,000 hits that all neighbor each other take about 25 s. Keeping a line's neighbors as ranges would make that linear, but lines would then need their own search for patches, and their own proofs.
-- **May neighbors be one-way?** No. A patch's chance of being hit couldn't then be worked out from what was measured, so such lists are refused.
+None.
 
 ## Rules that must always hold
+These hold with or without strata.
 1. I'm never asked for the same unit twice.
 2. I'm only asked for a unit that's in the starting sample, or next to one that met the threshold.
 3. A unit below the threshold counts toward my estimate only if it was in the starting sample, and no unit counts twice.
 4. My result is called incomplete exactly when a starting unit isn't measured or a patch that was found is open, whatever the values.
 5. I'm never asked for more units than my budget allows.
-6. Averaged over all starting samples, the estimate is the true total, and the squared standard error is the estimate's true variance.
-7. If my random numbers are fair, every starting sample is equally likely.
-8. Every hit and every starting unit counts toward my estimate, and each patch counts as one whole cluster, with the sum of its values.
+6. Averaged over all starting samples, the total and each stratum's total are the true ones, and each estimate of a variance, before any fallback, is the true variance.
+7. Each stratum gets as many starting units as I asked for, and if my random numbers are fair, every such sample is equally likely.
+8. Every hit and every starting unit counts toward my estimate, and each patch counts as one whole cluster, with the sum of its values, whatever boundaries it crosses.
 9. While there's budget left and a needed unit hasn't been requested, I'm asked for one.
 10. A layout has just the neighbors that I described, and they're mutual.
-11. A variance that's negative by more than rounding is never reported as a standard error of 0.
+11. A variance that's negative by more than rounding is never reported as a standard error of 0. With strata, it gives a fallback that's marked as one, and neither stops the survey nor changes a total.
 12. A plan that can't start is refused before any of my random numbers is used.
+13. Every unit of the layout is in just the stratum that I described. Otherwise I'm refused, and told of a unit that's at fault.
+14. A stratum's sample has at least 2 units, or else all of them. Otherwise I'm refused, and told which stratum.
+15. A stratum's total counts only its own units' values, and the strata add up to the whole, apart from rounding.
+16. A single stratum gives the same sample and the same figures as no strata.
 
 ## Other rules
 - A unit that's listed as its own neighbor, or a neighbor that's listed twice, is accepted and changes nothing.
+- A range whose last unit is before its first has no units, so it's accepted and changes nothing.
+- A unit that's in two ranges of the same stratum is refused as covered twice.
+- The same random numbers give the same sample however the strata were described: by a list, or by ranges in any order.
