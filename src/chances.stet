@@ -4,16 +4,21 @@
 // product of 1 - n / (N - i) for each i below m. In a large population that's very nearly 1, and
 // subtracting such chances would lose their digits. So each is kept as a logarithm in two parts:
 // m * ln(1 - n / N), as if the units were missed independently, and a small correction.
+//
+// Each stratum has its own sample, and so its own Chances. The samples are independent, so the
+// logarithms of a cluster's parts add up.
 
 pub type Chances {
+  pub readonly sample_size: Size,
   unsampled: Size,
   log_of_missing_one: F64,
   corrections: List<F64>,  // These are indexed by m.
 }
 
-// The other methods take cluster sizes from 1 to `largest_size`.
+// The other methods take cluster sizes from 1 to `largest_size`, so an empty stratum has no use for
+// them.
 pub fn Chances.new(unit_count: Size, sample_size: Size, largest_size: Size) -> Chances {
-  require 1 <= sample_size <= unit_count
+  require min(1, unit_count) <= sample_size <= unit_count
 
   unsampled = unit_count - sample_size
   sampled_odds = F64(sample_size) / F64(unsampled)
@@ -29,25 +34,37 @@ pub fn Chances.new(unit_count: Size, sample_size: Size, largest_size: Size) -> C
     (F64(unsampled) / F64(unit_count)).ln()
   }
 
-  Chances { unsampled, log_of_missing_one, corrections }
+  Chances { sample_size, unsampled, log_of_missing_one, corrections }
 }
 
-fn Chances.log_of_missing(self, size: Size) -> F64 {
+pub fn Chances.log_of_missing(self, size: Size) -> F64 {
   if size > @unsampled { return -F64.infinity() }
   F64(size) * @log_of_missing_one + @corrections[size]
 }
 
-pub fn Chances.of_missing(self, size: Size) -> F64 { @log_of_missing(size).exp() }
-
-pub fn Chances.of_hitting(self, size: Size) -> F64 { -@log_of_missing(size).expm1() }
-
-// For two separate clusters, the chance of hitting both, less the product of their own chances.
-pub fn Chances.covariance(self, a: Size, b: Size) -> F64 {
-  if_independent = @of_missing(a) * @of_missing(b)
-  if a + b > @unsampled { return -if_independent }
-  if_independent * (@corrections[a + b] - @corrections[a] - @corrections[b]).expm1()
+// For two separate clusters, the chance of missing both is the product of their own chances, times
+// 1 plus this. It's from -1 to 0.
+pub fn Chances.dependence(self, a: Size, b: Size) -> F64 {
+  if a + b > @unsampled { return -1.0 }
+  (@corrections[a + b] - @corrections[a] - @corrections[b]).expm1()
 }
 
-pub fn Chances.of_hitting_both(self, a: Size, b: Size) -> F64 {
-  @of_hitting(a) * @of_hitting(b) + @covariance(a, b)
+// Combines two clusters' dependences from different strata. It's (1 + a) * (1 + b) - 1, in a form
+// that keeps the digits of small ones.
+pub fn joint_dependence(a: F64, b: F64) -> F64 { a + b * (1.0 + a) }
+
+// One cluster's chances, over all strata.
+pub data Chance { of_missing: F64, of_hitting: F64 }
+
+pub fn Chance.from_log(log_of_missing: F64) -> Chance {
+  Chance { of_missing: log_of_missing.exp(), of_hitting: -log_of_missing.expm1() }
+}
+
+// For two separate clusters, the chance of hitting both, less the product of their own chances.
+pub fn Chance.covariance(self, other: Chance, dependence: F64) -> F64 {
+  @of_missing * other.of_missing * dependence
+}
+
+pub fn Chance.of_hitting_both(self, other: Chance, dependence: F64) -> F64 {
+  @of_hitting * other.of_hitting + @covariance(other, dependence)
 }

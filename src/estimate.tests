@@ -8,6 +8,25 @@ fn estimate_of(unit_count: Size, sample_size: Size, found: [(Int, F64)]) -> Esti
   from_clusters(clusters, unit_count, sample_size)
 }
 
+// The weighted totals of all clusters of one size, in a survey without strata.
+type SizeGroup { size: Size, count: Size, sum: F64, squared_deviations: F64 }
+
+fn SizeGroup.new(size: Size, weighted: [F64]) -> SizeGroup {
+  Sums { sum, squared_deviations } = Sums.new(weighted)
+  SizeGroup { size, count: weighted.size, sum, squared_deviations }
+}
+
+fn variance_of(by_size: [SizeGroup], chances: Chances) -> Variance {
+  groups = by_size.map(group => {
+    sums = Sums { sum: group.sum, squared_deviations: group.squared_deviations }
+    chance = Chance.from_log(chances.log_of_missing(group.size))
+    part = GroupPart { stratum: 0, size: group.size, sums }
+    Group { count: group.count, chance, whole: sums, parts: [part] }
+  })
+
+  Variances.new(groups, [chances]).whole
+}
+
 fn Estimate.matches(self, total: F64, standard_error: F64) -> Bool {
   @total.is_near(total, 1e-10 * total.abs())
     and @standard_error.is_near(standard_error, 1e-10 * standard_error)
@@ -54,7 +73,7 @@ test "a sample of all but one of 300 million units doesn't have a negative varia
     SizeGroup.new(2, [2.0]),
   ]
 
-  computed = variance(groups, Chances.new(unit_count, unit_count - 1, 2), unit_count - 1)
+  computed = variance_of(groups, Chances.new(unit_count, unit_count - 1, 2)).value()
   expect (computed * F64(unit_count)).is_near(2.0, 1e-4)
 }
 
@@ -187,10 +206,11 @@ fn expect_rounding_is_within_limit(unit_count: Size, sizes: [Size]) {
 
   chances = Chances.new(unit_count, sample_size, sizes.max() else 0)
   groups = weighted_by_size.map((size, values) => SizeGroup.new(size, values))
-  limit = rounding_limit(groups, chances)
+  computed = variance_of(groups, chances)
+  limit = computed.rounding_limit()
 
   // The limit has room to spare, and is still a tiny share of the terms, which are each about 1.
-  expect variance(groups, chances, sample_size).is_near(math.exact_sum(terms), limit / 10.0)
+  expect computed.value().is_near(math.exact_sum(terms), limit / 10.0)
   expect limit < 1e-6
 }
 
@@ -258,7 +278,8 @@ test "rounding stays within its limit, whatever share of the population is sampl
   terms.push(2.0 * between.rounded_pair_factor() * groups[0].sum * groups[1].sum)
 
   chances = Chances.new(unit_count, sample_size, b)
-  limit = rounding_limit(groups, chances)
-  expect variance(groups, chances, sample_size).is_near(math.exact_sum(terms), limit / 4.0)
+  computed = variance_of(groups, chances)
+  limit = computed.rounding_limit()
+  expect computed.value().is_near(math.exact_sum(terms), limit / 4.0)
   expect limit < 1e-12 * F64(counts.sum())
 }
