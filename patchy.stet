@@ -5,12 +5,13 @@
 
 pub module
 
-part proofs/clusters
+part src/stratified, proofs/clusters
 
 import math
 import ./src/draw
 import ./src/estimate
 import ./src/layout as layouts
+import ./src/strata as stratification
 
 pub type Unit = layouts.Unit
 pub type Layout = layouts.Layout
@@ -20,6 +21,11 @@ pub type BadRandomNumber = draw.BadRandomNumber
 pub type Cluster = estimate.Cluster
 pub type Estimate = estimate.Estimate
 pub type Overflow = estimate.Overflow
+pub type Stratum = stratification.Stratum
+pub type Strata = stratification.Strata
+pub type StrataError = stratification.StrataError
+pub type Figure = estimate.Figure
+pub type StratifiedEstimate = estimate.StratifiedEstimate
 
 pub data Plan {
   threshold: F64,        // A unit is a hit if its value is at least this.
@@ -343,8 +349,8 @@ pub fn Survey.outcome(self) -> Outcome fails Overflow {
   claim (succeeds and result is :incomplete(_))
     == any unit: Unit { @needs(unit) and @value_of(unit) is none }
 
-  unmeasured = @statuses.keys().filter(unit => @value_of(unit) is none)
-  if @starting_sample.any(unit => @value_of(unit) is none) {
+  unmeasured = @unmeasured()
+  if not @is_starting_sample_measured() {
     return :incomplete(Shortfall { unmeasured, provisional: none })
   }
 
@@ -358,6 +364,14 @@ pub fn Survey.outcome(self) -> Outcome fails Overflow {
 
   if unmeasured.is_empty() { return :complete(found) }
   :incomplete(Shortfall { unmeasured, provisional: found })
+}
+
+fn Survey.unmeasured(self) -> List<Unit> {
+  @statuses.keys().filter(unit => @value_of(unit) is none)
+}
+
+fn Survey.is_starting_sample_measured(self) -> Bool {
+  not @starting_sample.any(unit => @value_of(unit) is none)
 }
 
 // The clusters that the starting sample landed in. Any other bordering unit is left out, because

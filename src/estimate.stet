@@ -15,6 +15,12 @@ pub data Estimate { total: F64, standard_error: F64, clusters: List<Cluster> }
 
 pub data Figure { total: F64, standard_error: F64 }
 
+// The figure for a stratum counts only the values of its own units.
+pub data StratifiedEstimate { whole: Figure, strata: List<Figure>, clusters: List<Cluster> }
+
+// How many of a cluster's units are in one stratum, and the sum of their values.
+pub data Part { stratum: Stratum, size: Size, total: F64 }
+
 pub data Overflow {}
 
 pub Overflow is Shown {
@@ -23,7 +29,7 @@ pub Overflow is Shown {
 
 // The totals of the clusters that have the same number of units in each stratum.
 type Alike { totals: List<F64>, parts: List<AlikePart> }
-type AlikePart { stratum: Stratum, size: Size, totals: List<F64> }
+type AlikePart { stratum: Stratum, size: Size, totals: List<F64> = [] }
 
 // Estimates from a simple random sample, which is the same as having one stratum.
 pub fn from_clusters(take clusters: List<Cluster>, unit_count: Size, sample_size: Size) -> Estimate
@@ -39,6 +45,33 @@ pub fn from_clusters(take clusters: List<Cluster>, unit_count: Size, sample_size
 
   whole = Weighted.new(found, [unit_count], [sample_size]).whole_figure()
   Estimate { total: whole.total, standard_error: whole.standard_error, clusters }
+}
+
+// Takes each cluster's parts, in the order of their strata, and each stratum's numbers of units and
+// of starting units.
+pub fn from_parts(
+  take clusters: List<Cluster>,
+  parts: [List<Part>],
+  unit_counts: [Size],
+  sample_sizes: [Size],
+) -> StratifiedEstimate fails Overflow {
+  var found = Map<List<(Stratum, Size)>, Alike>()
+  for at, cluster in clusters {
+    shape = parts[at].map(part => (part.stratum, part.size))
+    edit alike = found.get_or_insert_by(shape, () => {
+      Alike { totals: [], parts: shape.map(((stratum, size)) => AlikePart { stratum, size }) }
+    })
+
+    alike.totals.push(cluster.total)
+    for place, part in parts[at] { alike.parts[place].totals.push(part.total) }
+  }
+
+  weighted = Weighted.new(found.values(), unit_counts, sample_sizes)
+  StratifiedEstimate {
+    whole: weighted.whole_figure(),
+    strata: weighted.stratum_figures(),
+    clusters,
+  }
 }
 
 type Weighted { whole: Tally, strata: List<Tally>, variances: Variances }
@@ -75,6 +108,10 @@ fn Weighted.new(found: [Alike], unit_counts: [Size], sample_sizes: [Size]) -> We
 }
 
 fn Weighted.whole_figure(self) -> Figure fails Overflow { @whole.figure(@variances.whole) }
+
+fn Weighted.stratum_figures(self) -> List<Figure> fails Overflow {
+  List.filled_by(@strata.size, stratum => @strata[stratum].figure(@variances.strata[stratum]))
+}
 
 // The weighted total of the whole, or of one stratum. It's scaled by a power of two, which keeps
 // the variance's squares from overflowing or vanishing.

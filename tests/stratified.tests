@@ -1,0 +1,132 @@
+import patchy {
+  Figure, Layout, Overflow, Plan, PlanError, SampleSizeError, Strata, StrataError,
+  StratifiedEstimate, StratifiedShortfall, StratifiedSurvey, Unit,
+}
+
+const ten = Layout.line(10)
+const plan = Plan { threshold: 1.0 }
+
+// The patch of units 3 and 4 lies across the boundary of these strata.
+const across: List<F64> = [0.0, 0.0, 0.0, 6.0, 4.0, 0.0, 0.0, 0.0, 0.0, 0.0]
+
+fn two_strata() -> Strata { Strata.from_ranges(ten, [[(0, 3)], [(4, 9)]]) }
+
+fn start_from(sample: [Unit], budget: Size? = none) -> StratifiedSurvey {
+  StratifiedSurvey.from_sample(ten, two_strata(), sample, Plan { ..plan, budget })
+}
+
+fn finish(take survey: StratifiedSurvey, values: [F64]) -> StratifiedEstimate {
+  var going = survey
+  going.run(unit => values[unit])
+  :complete(found) = going.outcome() else panic("it should be complete")
+  found
+}
+
+fn shown(figure: Figure, places: Int) -> Text {
+  "{figure.total.to_fixed(places)} ± {figure.standard_error.to_fixed(places)}"
+}
+
+// The whole's figure, and then each stratum's.
+fn figures_of(found: StratifiedEstimate, places: Int = 4) -> List<Text> {
+  [shown(found.whole, places)] + found.strata.map(figure => shown(figure, places))
+}
+
+const across_figures: List<Text> = ["15.0000 ± 8.6603", "9.0000 ± 5.1962", "6.0000 ± 3.4641"]
+
+test "the starting sample is requested first, and then a patch is followed across a boundary" {
+  var survey = start_from([0, 3, 7, 9]), requests = List<Unit>()
+  survey.run(unit => {
+    requests.push(unit)
+    across[unit]
+  })
+
+  expect requests == [0, 3, 7, 9, 2, 4, 5] and survey.request_count() == 7
+  expect survey.starting_sample() == [0, 3, 7, 9] and survey.sample_sizes == [2, 2]
+  expect survey.is_hit(4) and not survey.is_hit(5) and survey.value_of(4) == 4.0
+}
+
+test "a patch across a boundary gives the same figures from either side" {
+  expect figures_of(finish(start_from([0, 3, 7, 9]), across)) == across_figures
+  expect figures_of(finish(start_from([0, 1, 4, 9]), across)) == across_figures
+}
+
+test "a patch that reaches into a stratum that's measured whole can't be missed" {
+  expect figures_of(finish(start_from([0, 1, 2, 3, 7, 9]), across))
+    == ["10.0000 ± 0.0000", "6.0000 ± 0.0000", "4.0000 ± 0.0000"]
+}
+
+test "a budget that ends at a boundary gives provisional figures, until it's raised" {
+  var survey = start_from([0, 3, 7, 9], budget: 4)
+  expect survey.outcome()
+    == :incomplete(StratifiedShortfall { unmeasured: [0, 3, 7, 9], provisional: none })
+
+  survey.run(unit => across[unit])
+  :incomplete(shortfall) = survey.outcome() else panic("the patch is open")
+  expect shortfall.unmeasured == [2, 4]
+  expect figures_of(shortfall.provisional else panic("the starting sample is measured"))
+    == ["12.0000 ± 8.4853", "12.0000 ± 8.4853", "0.0000 ± 0.0000"]
+
+  survey.raise_budget_to(7)
+  expect survey.plan().budget == 7 and figures_of(finish(survey, across)) == across_figures
+}
+
+test "without hits it's ordinary stratified sampling, and an empty stratum gives 0" {
+  strata = Strata.from_ranges(ten, [[(0, 3)], [], [(4, 9)]])
+  var survey = StratifiedSurvey.from_sample(ten, strata, [0, 1, 5, 9], Plan { threshold: 10.0 })
+  values = [1.0, 3.0, 0.0, 0.0, 0.0, 2.0, 0.0, 0.0, 0.0, 4.0]
+  survey.run(unit => values[unit])
+  expect survey.request_count() == 4
+  expect figures_of(finish(survey, values))
+    == ["26.0000 ± 5.6569", "8.0000 ± 2.8284", "0.0000 ± 0.0000", "18.0000 ± 4.8990"]
+}
+
+test "strata can be a habitat map" {
+  grid = Layout.grid(4, 3)
+  strata = Strata.from_list(grid, 2, List.filled_by(12, cell => cell % 4 / 2))
+  survey = StratifiedSurvey.from_sample(grid, strata, [1, 8, 3, 6, 11], Plan { threshold: 2.0 })
+  expect figures_of(finish(survey, [0.0, 5.0, 3.0, 0.0, 0.0, 0.0, 2.0, 0.0, 1.0, 0.0, 0.0, 7.0]))
+    == ["28.5385 ± 9.6245", "8.7692 ± 3.0560", "19.7692 ± 9.4327"]
+}
+
+test "a stratum of tiny values keeps its figure beside one of huge values" {
+  survey = StratifiedSurvey.from_sample(ten, two_strata(), [0, 1, 5, 9], Plan { threshold: 1e305 })
+  found = finish(survey, [1e300, 3e300, 0.0, 0.0, 0.0, 2e-300, 0.0, 0.0, 0.0, 4e-300])
+  expect (found.strata[0].standard_error / 1e300).is_near(8.0.sqrt(), 1e-12)
+  expect (found.strata[1].total / 1e-300).is_near(18.0, 1e-12)
+  expect (found.strata[1].standard_error / 1e-300).is_near(24.0.sqrt(), 1e-12)
+}
+
+test "a stratum's figure that overflows fails a complete result, but not an incomplete one" {
+  strata = Strata.from_list(Layout.line(5), 2, [0, 0, 1, 1, 1])
+  tight = Plan { threshold: -F64.infinity(), budget: 4 }
+  var survey = StratifiedSurvey.from_sample(Layout.line(5), strata, [0, 1, 2, 3], tight)
+  values = [1e308, 1e308, -1e308, -1e308, 0.0]
+  survey.run(unit => values[unit])
+  expect survey.outcome() == :incomplete(StratifiedShortfall { unmeasured: [4], provisional: none })
+  survey.raise_budget_to(none)
+  expect finish(survey, values) fails Overflow {}
+}
+
+test "an earlier sample is refused if it doesn't suit a stratum, the layout or the plan" {
+  expect start_from([0, 5, 6, 7]) fails SampleSizeError.too_small(0)
+  expect start_from([0]) fails SampleSizeError.too_small(0)
+  expect start_from([0, 1]) fails SampleSizeError.too_small(1)
+  expect start_from([0, 1, 5, 10]) fails PlanError.no_such_unit(10)
+  expect start_from([0, 1, 5, 5]) fails PlanError.repeated_unit(5)
+  expect start_from([0, 1, 5, 6], budget: 3) fails PlanError.budget_too_small
+}
+
+test "strata are refused for a layout with more or fewer units than theirs" {
+  expect StratifiedSurvey.from_sample(
+    Layout.line(11),
+    two_strata(),
+    [0, 1, 5, 6],
+    plan,
+  ) fails StrataError.in_no_stratum(10)
+  expect StratifiedSurvey.from_sample(
+    Layout.line(9),
+    two_strata(),
+    [0, 1, 5, 6],
+    plan,
+  ) fails StrataError.not_in_layout(9)
+}
