@@ -13,7 +13,14 @@ pub data Cluster { units: List<Unit>, total: F64 }
 
 pub data Estimate { total: F64, standard_error: F64, clusters: List<Cluster> }
 
-pub data Figure { total: F64, standard_error: F64 }
+pub data Figure {
+  total: F64,
+  standard_error: F64,
+
+  // The estimated variance was negative, so the standard error leaves out the terms for pairs of
+  // different clusters. The total is unaffected.
+  is_fallback: Bool,
+}
 
 // The figure for a stratum counts only the values of its own units.
 pub data StratifiedEstimate { whole: Figure, strata: List<Figure>, clusters: List<Cluster> }
@@ -44,6 +51,10 @@ pub fn from_clusters(take clusters: List<Cluster>, unit_count: Size, sample_size
   })
 
   whole = Weighted.new(found, [unit_count], [sample_size]).whole_figure()
+  if whole.is_fallback {
+    panic("one stratum's variance is never negative by more than rounding")
+  }
+
   Estimate { total: whole.total, standard_error: whole.standard_error, clusters }
 }
 
@@ -135,16 +146,15 @@ fn Tally.add(edit self, totals: [F64], chance: Chance) -> Sums {
 }
 
 fn Tally.figure(self, variance: Variance) -> Figure fails Overflow {
-  squared_error = floored(variance.value(), variance.rounding_limit())
-    else panic("a variance is never negative by more than rounding")
+  unbiased = floored(variance.value(), variance.rounding_limit())
   total = @scaled_total.value().ldexp(@exponent())
-  standard_error = squared_error.sqrt().ldexp(@exponent())
+  standard_error = (unbiased else variance.own_terms).sqrt().ldexp(@exponent())
   if not total.is_finite() or not standard_error.is_finite() { fail Overflow {} }
-  Figure { total, standard_error }
+  Figure { total, standard_error, is_fallback: unbiased is none }
 }
 
-// Rounding can leave a variance that's near 0 slightly negative. Anything lower would be a bug,
-// which mustn't be reported as a standard error of 0, so it gives none.
+// Rounding can leave a variance that's near 0 slightly negative. Anything lower mustn't be reported
+// as a standard error of 0, so it gives none.
 fn floored(computed: F64, rounding: F64) -> F64? {
   if computed >= 0.0 { computed } else if computed >= -rounding { 0.0 } else { none }
 }

@@ -209,6 +209,12 @@ fn expect_rounding_is_within_limit(unit_count: Size, sizes: [Size]) {
   computed = variance_of(groups, chances)
   limit = computed.rounding_limit()
 
+  // Single units with equal totals have a variance of exactly 0, which the judge's rounding hides.
+  if sizes.all(size => size == 1) {
+    expect 0.0 <= computed.value() < 1e-28 and limit < 1e-28
+    return
+  }
+
   // The limit has room to spare, and is still a tiny share of the terms, which are each about 1.
   expect computed.value().is_near(math.exact_sum(terms), limit / 10.0)
   expect limit < 1e-6
@@ -282,4 +288,8 @@ test "rounding stays within its limit, whatever share of the population is sampl
   limit = computed.rounding_limit()
   expect computed.value().is_near(math.exact_sum(terms), limit / 4.0)
   expect limit < 1e-12 * F64(counts.sum())
+}
+
+test "rounding stays within its limit for a sample of single units" {
+  expect_rounding_is_within_limit(each(7, 1000, 1 << 56), List.filled(each(2..=7), Size(1)))
 }

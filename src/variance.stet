@@ -26,8 +26,15 @@ pub fn Sums.new(weighted: [F64]) -> Sums {
 
 pub type Variance {
   terms: math.ExactSum = math.ExactSum.new(),
-  own_terms: F64 = 0.0,    // The terms for each cluster with itself, which are never negative.
-  largest_size: Size = 0,  // The most units that any of its clusters has.
+
+  // The sum of the terms for each cluster with itself, which is never negative.
+  pub readonly own_terms: F64 = 0.0,
+
+  // The same, less what's known to cancel exactly, and so is never worked out or rounded.
+  rounded_terms: F64 = 0.0,
+
+  // The most units that any of its clusters has.
+  largest_size: Size = 0,
 }
 
 pub fn Variance.value(self) -> F64 { @terms.value() }
@@ -37,7 +44,7 @@ pub fn Variance.value(self) -> F64 { @terms.value() }
 // take a step for each of its units.
 pub fn Variance.rounding_limit(self) -> F64 {
   lost_to_underflow = 1e-290
-  1e-13 * F64(@largest_size) * @own_terms + lost_to_underflow
+  1e-13 * F64(@largest_size) * @rounded_terms + lost_to_underflow
 }
 
 pub data Variances { whole: Variance, strata: List<Variance> }
@@ -100,6 +107,8 @@ fn Variance.add_within(edit self, within: Within, sums: Sums) {
   @terms.add(within.terms(sums))
   squares = sums.squared_deviations + sums.sum * sums.sum / F64(within.count)
   @own_terms += within.own_factor * squares
+  @rounded_terms += within.own_factor
+    * if within.is_plain_sample { sums.squared_deviations } else { squares }
   @largest_size = max(@largest_size, within.size)
 }
 

@@ -23,7 +23,8 @@ fn finish(take survey: StratifiedSurvey, values: [F64]) -> StratifiedEstimate {
 }
 
 fn shown(figure: Figure, places: Int) -> Text {
-  "{figure.total.to_fixed(places)} ± {figure.standard_error.to_fixed(places)}"
+  mark = if figure.is_fallback { ", a fallback" } else { "" }
+  "{figure.total.to_fixed(places)} ± {figure.standard_error.to_fixed(places)}{mark}"
 }
 
 // The whole's figure, and then each stratum's.
@@ -86,6 +87,38 @@ test "strata can be a habitat map" {
   survey = StratifiedSurvey.from_sample(grid, strata, [1, 8, 3, 6, 11], Plan { threshold: 2.0 })
   expect figures_of(finish(survey, [0.0, 5.0, 3.0, 0.0, 0.0, 0.0, 2.0, 0.0, 1.0, 0.0, 0.0, 7.0]))
     == ["28.5385 ± 9.6245", "8.7692 ± 3.0560", "19.7692 ± 9.4327"]
+}
+
+const awkward: List<F64> = [3.0, 0.0, 3.0, 0.0, 1.0, 4.0, 0.0, 0.0]
+
+test "a negative variance gives a fallback, for the whole and each stratum separately" {
+  line = Layout.line(8)
+  strata = Strata.from_ranges(line, [[(0, 4)], [(5, 7)]])
+  expect figures_of(finish(StratifiedSurvey.from_sample(line, strata, [0, 2, 5, 6], plan), awkward))
+    == ["21.2500 ± 8.6783, a fallback", "16.2500 ± 8.2348, a fallback", "5.0000 ± 2.2361"]
+}
+
+// The third stratum adds exactly 0 to the variance, so the whole's is still -4.6875.
+test "a vast, even stratum doesn't make a negative variance look like rounding" {
+  line = Layout.line(1 << 40)
+  strata = Strata.from_ranges(line, [[(0, 4)], [(5, 7)], [(8, (1 << 40) - 1)]])
+  var survey = StratifiedSurvey.from_sample(line, strata, [0, 2, 5, 6, 100, 200], plan)
+  survey.run(unit => if unit < 8 { awkward[unit] } else { 0.5 })
+  found = finish(survey, [])
+  expect found.whole.is_fallback and found.whole.standard_error > 1e11
+  expect found.strata[2].standard_error == 0.0 and not found.strata[2].is_fallback
+}
+
+test "a variance that's only negative by rounding isn't a fallback" {
+  line = Layout.line(each(1_000_000_000, 1 << 56))
+  size = each(2, 3, 7)
+  strata = Strata.from_ranges(line, [[(0, 1)], [(2, line.unit_count - 1)]])
+  var survey = StratifiedSurvey.from_sample(line, strata, [0, 1, 100, 200, 300], plan)
+  survey.run(unit => if unit >= 100 and unit % 100 < size { 3.0 } else { 0.0 })
+  found = finish(survey, [])
+  for figure in [found.whole, found.strata[1]] {
+    expect not figure.is_fallback and figure.standard_error <= 1e-7 * figure.total
+  }
 }
 
 test "a stratum of tiny values keeps its figure beside one of huge values" {
