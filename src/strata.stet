@@ -8,11 +8,15 @@ pub type Stratum = Int
 // The units from `first` up to but not including `end`, which are all in one stratum.
 type Run { first: Unit, end: Unit, stratum: Stratum }
 
+// Where one of a stratum's runs begins. A unit's rank is how many of its stratum's come before it.
+type Start { unit: Unit, rank: Size }
+
 // Units are kept as runs, so the size of a range costs no time or memory.
 pub type Strata {
   pub readonly unit_count: Size,
   pub readonly sizes: List<Size>,  // How many units each stratum has.
   runs: List<Run>,                 // These are in the order of their units.
+  starts: List<List<Start>>,       // Each stratum's, in order.
 }
 
 pub type StrataError = in_no_stratum(Unit) | covered_twice(Unit) | not_in_layout(Unit)
@@ -81,12 +85,18 @@ pub fn check_unit_count(layout: Layout, covered: Size) fails StrataError {
 }
 
 fn Strata.empty(count: Size) -> Strata {
-  Strata { unit_count: 0, sizes: List.filled(count, Size(0)), runs: [] }
+  Strata {
+    unit_count: 0,
+    sizes: List.filled(count, Size(0)),
+    runs: [],
+    starts: List.filled(count, List<Start>()),
+  }
 }
 
 // Puts the next units, up to but not including `end`, in a stratum.
 fn Strata.extend_to(edit self, end: Size, stratum: Stratum) {
   @runs.push(Run { first: @unit_count, end, stratum })
+  @starts[stratum].push(Start { unit: @unit_count, rank: @sizes[stratum] })
   @sizes[stratum] += end - @unit_count
   @unit_count = end
 }
@@ -95,4 +105,13 @@ pub fn Strata.stratum_of(self, unit: Unit) -> Stratum {
   require 0 <= unit < @unit_count
 
   @runs[@runs.partition_point(run => run.end <= unit)].stratum
+}
+
+// Counts through a stratum's units from 0, in the order of their numbers.
+pub fn Strata.unit_at(self, stratum: Stratum, rank: Int) -> Unit {
+  require 0 <= stratum < @sizes.size, 0 <= rank < @sizes[stratum]
+
+  starts = @starts[stratum]
+  start = starts[starts.partition_point(start => start.rank <= rank) - 1]
+  start.unit + (rank - start.rank)
 }

@@ -12,6 +12,12 @@ test "ranges include both ends, and come in any order" {
   expect strata.as_list() == [0, 0, 0, 2, 2, 2, 2, 2, 0, 0] and strata.sizes == [5, 0, 5]
 }
 
+test "a stratum's units are counted through in order" {
+  strata = Strata.from_ranges(ten, [[(8, 9), (0, 2)], [], [(4, 7), (3, 3)]])
+  expect List.filled_by(5, rank => strata.unit_at(0, rank)) == [0, 1, 2, 8, 9]
+  expect List.filled_by(5, rank => strata.unit_at(2, rank)) == [3, 4, 5, 6, 7]
+}
+
 test "a range that ends before it begins has no units" {
   expect Strata.from_ranges(ten, [[(0, 9)], [(10, 9), (4, 3)]]).sizes == [10, 0]
 }

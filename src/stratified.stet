@@ -32,6 +32,28 @@ pub SampleSizeError is Shown {
   }
 }
 
+// Starts a survey by drawing a simple random sample of the given size from each stratum in turn.
+// `random_below(n)` has to return each of 0 to n - 1 with the same chance.
+pub fn StratifiedSurvey.draw<E>(
+  take layout: Layout,
+  take strata: Strata,
+  sample_sizes: [Size],
+  plan: Plan,
+  random_below: fn(Int) -> Int fails E,
+) -> StratifiedSurvey fails E | StrataError | SampleSizeError | PlanError | BadRandomNumber {
+  stratification.check_unit_count(layout, strata.unit_count)
+  check_sample_sizes(strata, sample_sizes)
+  plan.check(sample_sizes.sum(), layout.unit_count)
+
+  var sample = List<Unit>()
+  for stratum, size in sample_sizes {
+    ranks = draw.without_replacement(strata.sizes[stratum], size, random_below)
+    sample.extend(ranks.keys().map(rank => strata.unit_at(stratum, rank)))
+  }
+
+  StratifiedSurvey { survey: Survey.from_sample(layout, sample, plan), strata, sample_sizes }
+}
+
 // Starts a survey from a sample that was drawn earlier, with its units in any order. Unless each
 // stratum had its own simple random sample, the estimate will be biased.
 pub fn StratifiedSurvey.from_sample(

@@ -1,6 +1,7 @@
+import random
 import patchy {
-  Figure, Layout, Overflow, Plan, PlanError, SampleSizeError, Strata, StrataError,
-  StratifiedEstimate, StratifiedShortfall, StratifiedSurvey, Unit,
+  BadRandomNumber, Figure, Layout, Overflow, Plan, PlanError, SampleSizeError, Strata, StrataError,
+  StratifiedEstimate, StratifiedShortfall, StratifiedSurvey, Survey, Unit,
 }
 
 const ten = Layout.line(10)
@@ -162,4 +163,97 @@ test "strata are refused for a layout with more or fewer units than theirs" {
     [0, 1, 5, 6],
     plan,
   ) fails StrataError.not_in_layout(9)
+}
+
+// Any use of a random number would fail with a different error.
+fn draw_without_numbers(sizes: [Size], take given: Plan = plan) -> StratifiedSurvey {
+  StratifiedSurvey.draw(ten, two_strata(), sizes, given, _ => -1)
+}
+
+test "a plan is refused before any random number is used" {
+  expect draw_without_numbers([2, 1]) fails SampleSizeError.too_small(1)
+  expect draw_without_numbers([5, 2]) fails SampleSizeError.too_large(0)
+  expect draw_without_numbers([2, 1 << 56]) fails SampleSizeError.too_large(1)
+  expect draw_without_numbers([4]) fails SampleSizeError.wrong_count(2, 1)
+  expect draw_without_numbers([2, 2, 0]) fails SampleSizeError.wrong_count(2, 3)
+  expect draw_without_numbers([2, 2], Plan { ..plan, budget: 3 }) fails PlanError.budget_too_small
+  expect draw_without_numbers([2, 2], Plan {
+    threshold: F64.nan(),
+  }) fails PlanError.threshold_is_nan
+
+  expect StratifiedSurvey.draw(
+    Layout.line(11),
+    two_strata(),
+    [2, 2],
+    plan,
+    _ => -1,
+  ) fails StrataError.in_no_stratum(10)
+  expect draw_without_numbers([2, 2]) fails BadRandomNumber { .. }
+}
+
+test "a stratum of one unit takes a size of 1, and an empty one a size of 0" {
+  strata = Strata.from_ranges(ten, [[(0, 8)], [(9, 9)], []])
+  expect StratifiedSurvey.draw(ten, strata, [2, 1, 0], plan, _ => 0).starting_sample() == [0, 8, 9]
+  expect StratifiedSurvey.draw(
+    ten,
+    strata,
+    [2, 0, 0],
+    plan,
+    _ => 0,
+  ) fails SampleSizeError.too_small(1)
+  expect StratifiedSurvey.draw(
+    ten,
+    strata,
+    [2, 1, 1],
+    plan,
+    _ => 0,
+  ) fails SampleSizeError.too_large(2)
+}
+
+test "an empty population gives 0" {
+  strata = Strata.from_ranges(Layout.line(0), [[]])
+  survey = StratifiedSurvey.draw(Layout.line(0), strata, [0], plan, _ => -1)
+  expect figures_of(finish(survey, []), 0) == ["0 ± 0", "0 ± 0"]
+}
+
+test "a trillion records cost no more than ten" {
+  count = 1_000_000_000_000
+  line = Layout.line(count)
+  strata = Strata.from_ranges(line, [[(0, 999), (count - 1000, count - 1)], [(1000, count - 1001)]])
+  var survey = StratifiedSurvey.from_sample(line, strata, [998, 5000, 6000, count - 1], plan)
+  survey.run(unit => if 998 <= unit <= 1001 { 5.0 } else { 0.0 })
+  expect survey.request_count() == 9
+  expect figures_of(finish(survey, []), 2)
+    == ["10002.50 ± 9992.50", "5001.25 ± 4996.25", "5001.25 ± 4996.25"]
+
+  var rng = random.new(1)
+  drawn = StratifiedSurvey.draw(line, strata, [100, 100], plan, n => rng.below(n))
+  expect drawn.starting_sample().size == 200
+  expect drawn.starting_sample().count(unit => unit < 1000 or unit >= count - 1000) == 100
+}
+
+type SampleSize = Int where 2 <= it <= 30
+
+test "a single stratum gives the same sample and figures as no strata" (
+  seed: u32,
+  size: SampleSize,
+  values: [i8; 30],
+) {
+  grid = Layout.grid(6, 5)
+  var rng = random.new(seed), same_rng = random.new(seed)
+  var plain = Survey.draw(grid, size, plan, n => rng.below(n))
+  plain.run(unit => F64(values[unit]) / 7.0)
+  :complete(expected) = plain.outcome() else panic("there's no budget to run out")
+
+  strata = Strata.from_ranges(grid, [[(20, 29), (0, 6), (7, 19)]])
+  survey = StratifiedSurvey.draw(grid, strata, [size], plan, n => same_rng.below(n))
+  expect survey.starting_sample() == plain.starting_sample
+  whole = Figure {
+    total: expected.total,
+    standard_error: expected.standard_error,
+    is_fallback: false,
+  }
+
+  expect finish(survey, values.map(value => F64(value) / 7.0))
+    == StratifiedEstimate { whole, strata: [whole], clusters: expected.clusters }
 }

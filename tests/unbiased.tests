@@ -1,7 +1,7 @@
 // Surveys small populations from every possible starting sample. This needs none of the estimator's
 // formulas: the estimates have to average to the true total, and their squared standard errors to
 // the true variance.
-import patchy { Layout, Plan, Survey, Unit }
+import patchy { Layout, Plan, Strata, StratifiedSurvey, Survey, Unit }
 
 fn samples_of(unit_count: Size, size: Size) -> List<List<Unit>> {
   if size == 0 { return [List<Unit>()] }
@@ -75,5 +75,37 @@ test "over all sequences of random numbers, a survey starts from every sample eq
   }
 
   samples = samples_of(6, size)
+  expect samples.all(sample => (times_drawn.get(sample) else 0) * samples.size == sequence)
+}
+
+// Every sample that has the given number of units from each stratum.
+fn stratified_samples_of(by_unit: [Int], sizes: [Size]) -> List<List<Unit>> {
+  samples_of(by_unit.size, sizes.sum()).filter(sample => {
+    sizes
+      == List.filled_by(sizes.size, stratum => Size(sample.count(unit => by_unit[unit] == stratum)))
+  })
+}
+
+test "over all sequences of random numbers, every stratified sample comes up equally often" {
+  by_unit = [2, 0, 0, 2, 0, 2, 2]
+  sizes: List<Size> = [each(2, 3), 0, each(2, 3, 4)]
+  layout = Layout.line(by_unit.size)
+  strata = Strata.from_list(layout, 3, by_unit)
+  var times_drawn = Map<List<Unit>, Int>(), sequence = 0
+  loop {
+    var digits = sequence
+    survey = StratifiedSurvey.draw(layout, strata, sizes, Plan { threshold: 1.0 }, limit => {
+      digit = digits % limit
+      digits /= limit
+      digit
+    })
+
+    if digits > 0 { break }
+    times_drawn.increment(survey.starting_sample().sorted())
+    sequence += 1
+  }
+
+  samples = stratified_samples_of(by_unit, sizes)
+  expect times_drawn.size == samples.size
   expect samples.all(sample => (times_drawn.get(sample) else 0) * samples.size == sequence)
 }
