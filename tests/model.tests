@@ -1,6 +1,9 @@
 // Takes a survey through any order of requests, answers and budget raises, as several crews would.
 // After each step, it's compared with a slow model that's written from the spec.
-import patchy { Layout, Outcome, Plan, Survey }
+import patchy {
+  Estimate, Layout, Outcome, Plan, Shortfall, Strata, StratifiedEstimate, StratifiedOutcome,
+  StratifiedSurvey, Survey,
+}
 
 const side = 4
 const cell_count = side * side
@@ -124,5 +127,63 @@ test "a survey agrees with the model after every step" (
     take_step(edit survey, edit model, step)
     expect survey.request_count == model.requested.size and survey.awaited() == model.awaited()
     model.expect_outcome(survey.outcome())
+  }
+}
+
+// Takes the step that the model has just taken. `awaited` is what was out before it.
+fn follow_step(edit survey: StratifiedSurvey, model: Model, step: Step, awaited: [Int]) {
+  match step {
+    :request => {
+      expected = model.requested.get(survey.request_count())
+      expect survey.request() == expected
+    }
+    :answer(pick) => if not awaited.is_empty() {
+      follow_step(edit survey, model, :record(awaited[Int(pick) % awaited.size]), awaited)
+    }
+    :record(cell) => if awaited.has(cell) {
+      survey.record(cell, F64(model.values[cell]))
+    } else {
+      expect survey.record(cell, 9.0) fails :already_recorded(_) | :not_requested(_)
+    }
+    :raise_budget => survey.raise_budget_to(model.budget)
+    :run => survey.run(cell => F64(model.values[cell]))
+  }
+}
+
+fn whole_of(found: StratifiedEstimate) -> Estimate {
+  whole = found.whole
+  Estimate { total: whole.total, standard_error: whole.standard_error, clusters: found.clusters }
+}
+
+fn without_strata(outcome: StratifiedOutcome) -> Outcome {
+  match outcome {
+    :complete(found) => :complete(whole_of(found))
+    :incomplete(shortfall) => {
+      provisional = shortfall.provisional.map(whole_of)
+      :incomplete(Shortfall { unmeasured: shortfall.unmeasured, provisional })
+    }
+  }
+}
+
+test "a survey with strata agrees with the model after every step" (
+  values: [Value; cell_count],
+  more_starting: List<Cell>,
+  spare_budget: Cell,
+  steps: List<Step>,
+) {
+  var starting: List<Int> = [5, 15, 0, 2]
+  for cell in more_starting { starting.push_unique(cell) }
+  var model = Model { values, starting, budget: starting.size + spare_budget }
+  plan = Plan { threshold: F64(threshold), budget: model.budget }
+  grid = Layout.grid(side, side)
+  halves = Strata.from_list(grid, 2, cells.map(cell => cell % side / 2))
+  var plain = Survey.from_sample(grid, starting, plan)
+  var survey = StratifiedSurvey.from_sample(grid, halves, starting, plan)
+  for step in steps {
+    awaited = model.awaited()
+    take_step(edit plain, edit model, step)
+    follow_step(edit survey, model, step, awaited)
+    expect survey.request_count() == model.requested.size and survey.awaited() == model.awaited()
+    model.expect_outcome(without_strata(survey.outcome()))
   }
 }
