@@ -1,23 +1,36 @@
 // Which stratum each unit of a layout is in.
 
+part proofs/runs
+
 import ./layout { Layout, Unit }
 
 // Strata are numbered from 0.
 pub type Stratum = Int
 
 // The units from `first` up to but not including `end`, which are all in one stratum.
-type Run { first: Unit, end: Unit, stratum: Stratum }
+type Span { first: Unit, end: Size, stratum: Stratum }
 
-// Where one of a stratum's runs begins. A unit's rank is how many of its stratum's come before it.
-type Start { unit: Unit, rank: Size }
+// A span, and how many of its stratum's units come before it.
+type Run { span: Span, rank: Size }
 
 // Units are kept as runs, so the size of a range costs no time or memory.
 pub type Strata {
   pub readonly unit_count: Size,
   pub readonly sizes: List<Size>,  // How many units each stratum has.
   runs: List<Run>,                 // These are in the order of their units.
-  starts: List<List<Start>>,       // Each stratum's, in order.
+  runs_by_stratum: List<List<Run>>,
 }
+  claim @runs_by_stratum.size == @sizes.size and @sizes.sum() == @unit_count
+  claim are_end_to_end(@runs, @unit_count)
+  claim every run in @runs { 0 <= run.span.stratum < @sizes.size }
+  claim every stratum, own in @runs_by_stratum {
+    are_ranked(own, @sizes[stratum])
+      and every run in own { run.span.stratum == stratum and @runs.has(run) }
+  }
+  claim every stratum, size in @sizes { size == count_in(@runs, @unit_count, stratum) }
+  claim every run in @runs {
+    run.rank == count_in(@runs, run.span.first, run.span.stratum)
+  }
 
 pub type StrataError = in_no_stratum(Unit) | covered_twice(Unit) | not_in_layout(Unit)
 
@@ -35,10 +48,33 @@ pub StrataError is Shown {
 // last strata are empty.
 pub fn Strata.from_list(layout: Layout, count: Size, by_unit: [Stratum]) -> Strata
     fails StrataError {
+  claim succeeds
+    == (by_unit.size == layout.unit_count and every stratum in by_unit { 0 <= stratum < count })
+  claim if succeeds {
+    result.unit_count == layout.unit_count and result.sizes.size == count
+  }
+
+  claim if succeeds {
+    every unit, stratum in by_unit { result.holds(stratum, unit) }
+  }
+
+  claim if fails StrataError(error) {
+    match error {
+      :in_no_stratum(unit) => layout.has(unit) and not (0 <= (by_unit.get(unit) else -1) < count)
+      :covered_twice(_) => false
+      :not_in_layout(unit) => not layout.has(unit) and 0 <= unit < by_unit.size
+    }
+  }
+
   check_unit_count(layout, by_unit.size)
 
   var strata = Strata.empty(count)
   for unit, stratum in by_unit {
+    invariant strata.sizes.size == count and strata.unit_count <= unit
+    invariant every earlier in 0..unit { 0 <= by_unit[earlier] < count }
+    invariant every done in 0..strata.unit_count { strata.holds(by_unit[done], done) }
+    invariant every open in strata.unit_count..unit { by_unit.get(unit) == by_unit[open] }
+
     if not (0 <= stratum < count) { fail :in_no_stratum(unit) }
     if by_unit.get(unit + 1) != stratum { strata.extend_to(unit + 1, stratum) }
   }
@@ -49,33 +85,93 @@ pub fn Strata.from_list(layout: Layout, count: Size, by_unit: [Stratum]) -> Stra
 // Takes each stratum's ranges, in any order. A range is its first and its last unit.
 pub fn Strata.from_ranges(layout: Layout, ranges: [List<(Unit, Unit)>]) -> Strata
     fails StrataError {
-  var runs = runs_of(layout, ranges)
-  runs.sort_by_int(run => run.first)
+  claim if succeeds {
+    every unit: Unit {
+      times_covered(ranges, unit) == if layout.has(unit) { 1 } else { 0 }
+    }
+  }
+
+  claim if succeeds {
+    result.unit_count == layout.unit_count and result.sizes.size == ranges.size
+  }
+
+  claim if succeeds {
+    every stratum: Stratum {
+      every unit: Unit {
+        if result.holds(stratum, unit) { is_listed(ranges, stratum, unit) }
+      }
+    }
+  }
+
+  claim if fails StrataError(error) {
+    match error {
+      :in_no_stratum(unit) => layout.has(unit) and times_covered(ranges, unit) == 0
+      :covered_twice(unit) => times_covered(ranges, unit) >= 2
+      :not_in_layout(unit) => not layout.has(unit) and times_covered(ranges, unit) >= 1
+    }
+  }
+
+  var spans = spans_of(layout, ranges)
+  spans.sort_by_int(span => span.first)
 
   var strata = Strata.empty(ranges.size)
-  for run in runs {
-    if run.first > strata.unit_count { fail :in_no_stratum(strata.unit_count) }
-    if run.first < strata.unit_count { fail :covered_twice(run.first) }
-    strata.extend_to(run.end, run.stratum)
+  for at, span in spans {
+    invariant strata.sizes.size == ranges.size and strata.unit_count <= layout.unit_count
+    invariant every unit: Unit {
+      times_in(spans[..at], unit) == if 0 <= unit < strata.unit_count { 1 } else { 0 }
+    }
+
+    invariant every stratum: Stratum {
+      every unit: Unit {
+        if strata.holds(stratum, unit) { is_listed(ranges, stratum, unit) }
+      }
+    }
+
+    if span.first > strata.unit_count { fail :in_no_stratum(strata.unit_count) }
+    if span.first < strata.unit_count { fail :covered_twice(span.first) }
+    strata.extend_to(span.end, span.stratum)
   }
 
   check_unit_count(layout, strata.unit_count)
   strata
 }
 
-// Makes a run of each range that has any units.
-fn runs_of(layout: Layout, ranges: [List<(Unit, Unit)>]) -> List<Run> fails StrataError {
-  var runs = List<Run>()
-  for stratum, own_ranges in ranges {
-    for (first, last) in own_ranges {
+// Makes a span of each range that has any units.
+fn spans_of(layout: Layout, ranges: [List<(Unit, Unit)>]) -> List<Span> fails StrataError {
+  claim if succeeds {
+    every span in result { span.is_from(ranges, layout) }
+  }
+
+  claim if succeeds {
+    every unit: Unit { times_in(result, unit) == times_covered(ranges, unit) }
+  }
+
+  claim if fails StrataError(error) {
+    error is :not_in_layout(unit) and not layout.has(unit) and times_covered(ranges, unit) >= 1
+  }
+
+  var spans = List<Span>()
+  for stratum, own in ranges {
+    invariant every span in spans { span.is_from(ranges, layout) }
+    invariant every unit: Unit {
+      times_in(spans, unit) == times_covered(ranges[..stratum], unit)
+    }
+
+    for at, (first, last) in own {
+      invariant every span in spans { span.is_from(ranges, layout) }
+      invariant every unit: Unit {
+        times_in(spans, unit)
+          == times_covered(ranges[..stratum], unit) + times_listed(own[..at], unit)
+      }
+
       if last < first { continue }
       if not layout.has(first) { fail :not_in_layout(first) }
       if not layout.has(last) { fail :not_in_layout(layout.unit_count) }
-      runs.push(Run { first, end: last + 1, stratum })
+      spans.push(Span { first, end: last + 1, stratum })
     }
   }
 
-  runs
+  spans
 }
 
 // Fails unless the units below `covered` are just those of the layout.
@@ -85,18 +181,26 @@ pub fn check_unit_count(layout: Layout, covered: Size) fails StrataError {
 }
 
 fn Strata.empty(count: Size) -> Strata {
-  Strata {
-    unit_count: 0,
-    sizes: List.filled(count, Size(0)),
-    runs: [],
-    starts: List.filled(count, List<Start>()),
-  }
+  sizes = List.filled(count, Size(0))
+  Strata { unit_count: 0, sizes, runs: [], runs_by_stratum: List.filled(count, List<Run>()) }
 }
 
 // Puts the next units, up to but not including `end`, in a stratum.
 fn Strata.extend_to(edit self, end: Size, stratum: Stratum) {
-  @runs.push(Run { first: @unit_count, end, stratum })
-  @starts[stratum].push(Start { unit: @unit_count, rank: @sizes[stratum] })
+  proved require end > @unit_count and 0 <= stratum < @sizes.size
+
+  claim @unit_count == end and @sizes.size == old @sizes.size
+  claim every other: Stratum {
+    every unit: Unit {
+      @holds(other, unit)
+        == ((old self).holds(other, unit) or (other == stratum and old @unit_count <= unit < end))
+    }
+  }
+
+  run = Run { span: Span { first: @unit_count, end, stratum }, rank: @sizes[stratum] }
+  proof counts_after(@runs, run)
+  @runs.push(run)
+  @runs_by_stratum[stratum].push(run)
   @sizes[stratum] += end - @unit_count
   @unit_count = end
 }
@@ -104,14 +208,45 @@ fn Strata.extend_to(edit self, end: Size, stratum: Stratum) {
 pub fn Strata.stratum_of(self, unit: Unit) -> Stratum {
   require 0 <= unit < @unit_count
 
-  @runs[@runs.partition_point(run => run.end <= unit)].stratum
+  claim 0 <= result < @sizes.size
+  claim every stratum: Stratum { @holds(stratum, unit) == (stratum == result) }
+
+  @runs[@runs.partition_point(run => run.span.end <= unit)].span.stratum
 }
 
 // Counts through a stratum's units from 0, in the order of their numbers.
 pub fn Strata.unit_at(self, stratum: Stratum, rank: Int) -> Unit {
   require 0 <= stratum < @sizes.size, 0 <= rank < @sizes[stratum]
 
-  starts = @starts[stratum]
-  start = starts[starts.partition_point(start => start.rank <= rank) - 1]
-  start.unit + (rank - start.rank)
+  claim 0 <= result < @unit_count and @holds(stratum, result)
+  claim @count_below(result, stratum) == rank
+
+  own = @runs_by_stratum[stratum]
+  run = own[own.partition_point(run => run.rank <= rank) - 1]
+  proof count_over(@runs, stratum, run.span.first, run.span.first + (rank - run.rank), true)
+  run.span.first + (rank - run.rank)
+}
+
+// The claims above are written in terms of these definitions.
+
+// Whether a unit is in a stratum.
+pub spec fn Strata.holds(self, stratum: Stratum, unit: Unit) -> Bool {
+  runs_hold(@runs, stratum, unit)
+}
+
+// How many of a stratum's units have numbers below `end`.
+pub spec fn Strata.count_below(self, end: Int, stratum: Stratum) -> Int {
+  count_in(@runs, end, stratum)
+}
+
+spec fn times_covered(ranges: [List<(Unit, Unit)>], unit: Unit) -> Int {
+  ranges.sum(own => times_listed(own, unit))
+}
+
+spec fn times_listed(own: [(Unit, Unit)], unit: Unit) -> Int {
+  own.count(range => range.0 <= unit <= range.1)
+}
+
+spec fn is_listed(ranges: [List<(Unit, Unit)>], stratum: Stratum, unit: Unit) -> Bool {
+  0 <= stratum < ranges.size and any range in ranges[stratum] { range.0 <= unit <= range.1 }
 }
