@@ -5,7 +5,7 @@
 
 pub module
 
-part src/stratified, proofs/clusters
+part src/stratified, proofs/clusters, proofs/sample_sizes
 
 import math
 import ./src/draw
