@@ -116,15 +116,8 @@ pub fn Strata.from_ranges(layout: Layout, ranges: [List<(Unit, Unit)>]) -> Strat
 
   var strata = Strata.empty(ranges.size)
   for at, span in spans {
-    invariant strata.sizes.size == ranges.size and strata.unit_count <= layout.unit_count
     invariant every unit: Unit {
       times_in(spans[..at], unit) == if 0 <= unit < strata.unit_count { 1 } else { 0 }
-    }
-
-    invariant every stratum: Stratum {
-      every unit: Unit {
-        if strata.holds(stratum, unit) { is_listed(ranges, stratum, unit) }
-      }
     }
 
     if span.first > strata.unit_count { fail :in_no_stratum(strata.unit_count) }
@@ -153,12 +146,8 @@ fn spans_of(layout: Layout, ranges: [List<(Unit, Unit)>]) -> List<Span> fails St
   var spans = List<Span>()
   for stratum, own in ranges {
     invariant every span in spans { span.is_from(ranges, layout) }
-    invariant every unit: Unit {
-      times_in(spans, unit) == times_covered(ranges[..stratum], unit)
-    }
 
     for at, (first, last) in own {
-      invariant every span in spans { span.is_from(ranges, layout) }
       invariant every unit: Unit {
         times_in(spans, unit)
           == times_covered(ranges[..stratum], unit) + times_listed(own[..at], unit)

@@ -126,7 +126,6 @@ pub fn StratifiedSurvey.from_sample(
   var sample_sizes = List.filled(strata.sizes.size, Size(0))
   for at, unit in sample {
     invariant sample_sizes.size == strata.sizes.size and sample_sizes.sum() == at
-    invariant every earlier in sample[..at] { layout.has(earlier) }
     invariant every stratum, size in sample_sizes {
       size == count_in_stratum(sample[..at], strata, stratum)
     }

@@ -50,15 +50,6 @@ proof fn count_over(runs: [Run], stratum: Stratum, first: Int, end: Int, is_held
   if first < end { count_over(runs, stratum, first, end - 1, is_held) }
 }
 
-// A run doesn't change the count of the units before it.
-proof fn count_before(runs: [Run], added: Run, end: Int, stratum: Stratum) {
-  require end <= added.span.first
-
-  claim count_in(runs + [added], end, stratum) == count_in(runs, end, stratum)
-
-  if end > 0 { count_before(runs, added, end - 1, stratum) }
-}
-
 // What a new last run does to each count.
 proof fn counts_after(runs: [Run], added: Run) {
   require 0 <= added.span.first <= added.span.end
@@ -68,8 +59,6 @@ proof fn counts_after(runs: [Run], added: Run) {
     every end in 0..=added.span.first {
       count_in(runs + [added], end, stratum) == count_in(runs, end, stratum)
     }
-  } by {
-    count_before(runs, added, end, stratum)
   }
 
   claim every stratum: Stratum {
