@@ -46,9 +46,11 @@ pub fn from_clusters(take clusters: List<Cluster>, unit_count: Size, sample_size
     totals_by_size.get_or_insert(cluster.units.size, []).push(cluster.total)
   }
 
-  found = totals_by_size.map((size, totals) => {
-    Alike { totals, parts: [AlikePart { stratum: 0, size, totals }] }
-  })
+  // Only the whole's figure is wanted, so the parts are spared their totals.
+  var found = List<Alike>()
+  for size, edit totals in totals_by_size {
+    found.push(Alike { totals: replace(edit totals, []), parts: [AlikePart { stratum: 0, size }] })
+  }
 
   whole = Weighted.new(found, [unit_count], [sample_size]).whole_figure()
   if whole.is_fallback {
