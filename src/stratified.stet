@@ -186,6 +186,11 @@ pub fn StratifiedSurvey.record(edit self, unit: Unit, value: F64) fails RecordEr
   claim succeeds == ((old @survey).is_awaited(unit) and value.is_finite())
   claim if succeeds { @value_of(unit) == value } else { identical(self, old self) }
   claim if succeeds { @is_hit(unit) == (value >= @plan().threshold) }
+  claim @request_count() == old @request_count()
+  claim every other: Unit {
+    @survey.was_requested(other) == (old @survey).was_requested(other)
+  }
+
   claim every other: Unit {
     other == unit or identical(@value_of(other), (old self).value_of(other))
   }
@@ -221,7 +226,11 @@ pub fn StratifiedSurvey.raise_budget_to(edit self, budget: Size?) {
   @survey.raise_budget_to(budget)
 }
 
-pub fn StratifiedSurvey.awaited(self) -> List<Unit> { @survey.awaited() }
+pub fn StratifiedSurvey.awaited(self) -> List<Unit> {
+  claim has_no_repeats(result) and every unit: Unit { result.has(unit) == @survey.is_awaited(unit) }
+
+  @survey.awaited()
+}
 
 pub fn StratifiedSurvey.value_of(self, unit: Unit) -> F64? { @survey.value_of(unit) }
 
