@@ -1,5 +1,5 @@
 # patchy
-A Stet package that estimates the total of something rare and patchy, such as orchids in a meadow, corroded panels or corrupted records. It draws a random starting sample. Then it asks you to measure the neighbors of every *hit*, which is a unit that meets your threshold, until each patch is enclosed. Big patches are easier to hit, so each is weighted by the inverse of its chance, which keeps the total unbiased. This is adaptive cluster sampling with the Horvitz-Thompson estimator (Thompson, 1990).
+A Stet package that estimates the total of something rare and patchy, such as orchids in a meadow, corroded panels or corrupted records. It draws a random starting sample. Then it asks you to measure the neighbors of every *hit*, which is a unit that meets your threshold, until each patch is enclosed. Big patches are easier to hit, so each is weighted by the inverse of its chance, which keeps the total unbiased. This is adaptive cluster sampling with the Horvitz-Thompson estimator (Thompson, 1990), with or without strata (Thompson, 1991).
 
 ## Start here
 Add this folder to your project with `stet add PATH local/patchy`.
@@ -48,10 +48,65 @@ Units are numbered from 0, and a value is any finite F64.
 | `survey.raise_budget_to(budget)` | Lets a survey that ran out go on. |
 | `survey.outcome()` | Gives `:complete` with the `total`, `standard_error` and `clusters`, or `:incomplete` with the `unmeasured` units and a `provisional` estimate. If a figure overflows an F64, a complete result fails, and an incomplete one has no provisional estimate. |
 
+## Strata
+If some ground is likelier to have finds, split the units into strata and sample each at its own rate. Patches are still followed across the boundaries, and you get a figure for the whole and for each stratum.
+
+```stet
+import local/patchy { Layout, Plan, Strata, StratifiedSurvey }
+import random
+
+// A transect of 10,000 plots has wet ground at both ends, where most of its 700 plants grow.
+fn plants_in(plot: Int) -> F64 {
+  spacing = if plot < 1000 or plot >= 9000 { 100 } else { 1000 }
+  if (plot + 2) % spacing < 5 { 5.0 } else { 0.0 }
+}
+
+fn main() {
+  var rng = random.new(7)
+  layout = Layout.line(10_000)
+  wet_and_dry = Strata.from_ranges(layout, [[(0, 999), (9000, 9999)], [(1000, 8999)]])
+  plan = Plan { threshold: 1.0, budget: 1500 }
+  var survey = StratifiedSurvey.draw(layout, wet_and_dry, [400, 500], plan, n => rng.below(n))
+  survey.run(plants_in)
+
+  :complete(found) = survey.outcome() else return Console.print("The budget ran out.")
+  for (name, figure) in [("all", found.whole), ("wet", found.strata[0]), ("dry", found.strata[1])] {
+    mark = if figure.is_fallback { ", a fallback" } else { "" }
+    Console.print("{name}: {figure.total.round()} ± {figure.standard_error.round()}{mark}")
+  }
+}
+```
+
+That prints:
+
+    all: 582 ± 110
+    wet: 473 ± 75
+    dry: 109 ± 78
+
+Strata are numbered from 0, and work with any layout. One needn't be connected, and may be empty.
+
+| Call | What it does |
+|-|-|
+| `Strata.from_ranges(layout, ranges)` | Takes each stratum's ranges, in any order. A range is `(first, last)`, and includes both. |
+| `Strata.from_list(layout, count, by_unit)` | Takes the number of strata, and each unit's stratum. Both calls refuse a unit that's in no stratum, is covered twice or isn't in the layout, and name it. |
+| `strata.sizes`, `strata.stratum_of(unit)` | Say how many units each stratum has, and where a unit is. |
+| `StratifiedSurvey.draw(layout, strata, sizes, plan, random_below)` | Draws a simple random sample from each stratum, with one size for each: at least 2, or else all of its units. A refusal names the stratum. The plan's budget is for the whole survey. |
+| `StratifiedSurvey.from_sample(layout, strata, units, plan)` | Starts from such a sample that you drew earlier. |
+| `run`, `request`, `record`, `awaited`, `value_of`, `is_hit`, `raise_budget_to` | Work as on a `Survey`. Its fields are the methods `plan()`, `starting_sample()` and `request_count()` here. |
+| `survey.outcome()` | Works as on a `Survey`, but an estimate has `whole`, `strata` and `clusters`. The whole and each stratum get a `Figure`, with a `total`, a `standard_error` and `is_fallback`. |
+
+A stratum's figure counts only its own units' values, wherever their patch was entered. The strata's totals add up to the whole, apart from rounding, and an empty stratum gives 0 ± 0.
+
+### A fallback
+A standard error is the root of an estimated variance. That estimate is right on average, but once patches cross boundaries it can come out negative for a particular sample. The figure then has `is_fallback` set, and its standard error leaves out the terms for pairs of different clusters. It's the root of the sum, over the clusters, of the chance of being missed times the square of the weighted total.
+
+The total is unaffected, and there's nothing to redo. Treat a fallback as rough, and say that it's one when you report it. It tends to be too large, and can be far too large where many units have similar values other than 0. The whole and each stratum are marked separately. A variance that's negative only by rounding gives a standard error of 0, and isn't a fallback.
+
 ## Time and memory
 - **Memory** depends on the units that a survey *needs*, which are the starting sample and every neighbor of a hit, and not on the size of the population. A complete survey requests all of those, and two million take about a second and 150 to 300 MB.
 - **A budget limits the measuring, and not the memory,** since an incomplete result lists every unit that's needed. On a line with a `reach` of 5 million, one hit needs up to 10 million units, and takes about 550 MB even with a budget of 10.
 - **Time** grows with the number of hits times the neighbors that each has. 10,000 hits with a `reach` of 10,000 take 1 to 2 s, and 40,000 with a `reach` of 40,000 take about 25 s. For a long reach, group the records into blocks, and make each block a unit.
+- **Strata** cost time and memory for each range, whatever its size. 10,000 strata with 200,000 starting units and a patch across every boundary take about 0.3 s. Time grows as the square of the number of differently shaped clusters that reach into any one stratum, where a shape is the number of units in each stratum. 20,000 take about 2.5 s, as when one stratum lies between 10,000 others and a patch crosses each boundary.
 
 ## Reading the result
 - A provisional estimate may be biased either way. Raise the budget and finish the survey. Drawing again until one completes is biased too, since it favors samples that miss the big patches.
@@ -66,21 +121,25 @@ Units are numbered from 0, and a value is any finite F64.
 - **`run`** measures each unit that it requests once, and records that answer for that unit. Unless your measuring fails or gives a value that isn't finite, it stops only when `request` would give none.
 - **Results.** `outcome` gives an incomplete result exactly when a starting unit or a neighbor of a hit hasn't been measured. That lists just the missing ones, and has a provisional estimate exactly if the starting sample is measured and the arithmetic reports no overflow.
 - **Clusters.** Every hit and every starting unit is in exactly one of an estimate's clusters, and no other unit is in any. So a bordering unit counts only if it was in the starting sample. A cluster is either one starting unit below the threshold, or one whole connected patch of the hits found so far, with a starting unit in it. Its total is the sum of its values, by `math.exact_sum`.
-- **Ending.** `draw`, `run` and the search for clusters always end, and never panic.
+- **Ending.** `draw`, `run` and the search for clusters always end, and never panic, with or without strata.
+- **Describing strata.** Each unit is in just the stratum that you described, and `sizes` counts them. A list or ranges are accepted exactly when they put every unit of the layout in a stratum once, and cover no other unit. A refusal names a unit that has the fault it gives.
+- **Starting with strata.** A plan is accepted exactly when the strata have as many units as the layout, each has a sample size of at least 2 or else all of its units, the budget covers their sum, and the threshold is a number. An earlier sample's units also have to be different and in the layout. `draw` judges the plan before it asks for any random number, and gives each stratum as many different starting units as you asked for. A refusal over a sample size names a stratum that has that fault.
+- **Going on with strata.** The rules above for requests, values, results and clusters hold for a `StratifiedSurvey` too. Its `run` only measures the unit that it has just requested, and records that answer for it. The function that splits a cluster gives each stratum just its own units' number and sum.
 
 ### Where the proofs stop
 - **At your closures.** Stet proves `draw` and `run` only for the closures that this project passes them. Those in proved.stet give any series of answers, and can fail at any point. Your own closure isn't looked at, so it may still panic, never return, or give numbers that aren't fair. To have a rule proved with it, put a claim on your function that makes the call.
-- **At the clusters.** Nothing about the weights, the estimated total or the standard error is proved. Nor is it proved that the arithmetic never panics, or that it succeeds for a complete survey.
+- **At the clusters.** Nothing about the weights, an estimated total, a standard error or a fallback is proved, for the whole or for a stratum. Nor is it proved that the arithmetic never panics, or that it succeeds for a complete survey.
 - **At time and memory.** No proof limits either, or rules out running out of memory.
 
 ## What's only tested
 - **The arithmetic.** Over every possible starting sample of many small populations, the estimates average to the true total, and the squared standard errors to the true variance. Large cases are compared with exact fractions, and test/large.stet surveys millions of units. That an overflow is only reported for a figure that's too large is also just tested.
-- **That the exact variance is never negative,** whatever the values. That's worked out in exact integers for every population of up to 30 units, and for generated ones of up to 2^56 units, with either samples of up to 40 or clusters of up to 8 units. The rounding error is compared with exact fractions where the variance's terms cancel the most, from tiny samples to those that leave out one unit.
-- **The fairness of the draw,** over every sequence of random numbers for up to 7 units.
-- Which reason a refusal gives, and that a unit stays awaited if measuring it fails.
+- **The arithmetic with strata.** Over every possible sample of many small populations, the whole and each stratum average to their true totals. Each standard error or fallback matches the textbook's sums, whose variances average to the true ones. A single stratum gives the same sample and figures as none, and test/many_strata.stet surveys 10,000 strata.
+- **That the exact variance is never negative without strata,** whatever the values. That's worked out in exact integers for every population of up to 30 units, and for generated ones of up to 2^56 units, with either samples of up to 40 or clusters of up to 8 units. The rounding error is compared with exact fractions where the variance's terms cancel the most, from tiny samples to those that leave out one unit.
+- **The fairness of the draw,** over every sequence of random numbers for up to 7 units, with and without strata.
+- Which reason a `LayoutError`, a `PlanError` or a `RecordError` gives, and that a unit stays awaited if measuring it fails.
 
-Surveys whose requests, answers and budget raises come in any order are also compared with a slow model.
+Surveys whose requests, answers and budget raises come in any order are also compared with a slow model, with and without strata.
 
 ## What's checked on every call
 - Plans, neighbor lists, random numbers and values are checked as they come in, and a bad one fails with a reason.
-- Rounding can leave a variance slightly negative, and that gives a standard error of 0. If one were negative by more than rounding, `outcome` would panic. No input is known to do that. The limit is 1e-13 of the variance's positive terms, for each unit of the largest cluster.
+- Rounding can leave a variance slightly negative, and that gives a standard error of 0. One that's negative by more than rounding gives a fallback. Without strata, `outcome` would panic instead, but no input is known to do that. The limit is 1e-13 of the variance's positive terms, for each unit of the largest cluster.
