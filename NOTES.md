@@ -1,7 +1,7 @@
 # Notes
 
 ## Open questions about the spec
-None.
+- **Does one stratum that very many patches cross into have to be fast?** Time grows as the square of the number of differently shaped clusters in a stratum. One stratum that lies between 10,000 others, with a patch across each of its 20,000 boundaries, takes about 2.5 s. With ten times as many boundaries it would take minutes. Avoiding that means summing the pairs by a series, and not one by one.
 
 ## Rules that must always hold
 These hold with or without strata.
