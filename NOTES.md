@@ -1,7 +1,7 @@
 # Notes
 
 ## Open questions about the spec
-- **Does one stratum that very many patches cross into have to be fast?** Time grows as the square of the number of differently shaped clusters in a stratum. One stratum that lies between 10,000 others, with a patch across each of its 20,000 boundaries, takes about 2.5 s. With ten times as many boundaries it would take minutes. Avoiding that means summing the pairs by a series, and not one by one.
+- **May a hit be left out of the estimate, so that every correction can be accepted?** The ticket allows any finite value, but some corrections would leave a hit that no starting unit leads to. Say that I start at unit 3, record it as 6, find a 4 at unit 4, and then correct unit 3 to 0. Counting unit 4 would bias the total (rule 6), and leaving it out would break rule 8. The rules outrank the ticket, so just those corrections are refused (rule 20). If rule 8 only covered the hits that a starting unit leads to, they could all be accepted, and the figures would be those of a survey with no slip.
 
 ## Rules that must always hold
 These hold with or without strata.
@@ -21,9 +21,14 @@ These hold with or without strata.
 14. A stratum's sample has at least 2 units, or else all of them. Otherwise I'm refused, and told which stratum.
 15. A stratum's total counts only its own units' values, and the strata add up to the whole, apart from rounding.
 16. A single stratum gives the same sample and the same figures as no strata.
+17. A recorded value changes only when I correct it, and from then on every lookup and result uses the right value.
+18. A correction isn't a request, and uses none of my budget.
+19. A correction that's refused changes nothing, and names the unit.
+20. A correction is refused just when the unit has no recorded value, the value isn't finite, or it would leave a hit, or a unit that's still out, with no chain of hits leading to it from the starting sample. A unit that's out might come back as a hit.
 
 ## Other rules
 - A unit that's listed as its own neighbor, or a neighbor that's listed twice, is accepted and changes nothing.
 - A range whose last unit is before its first has no units, so it's accepted and changes nothing.
 - A unit that's in two ranges of the same stratum is refused as covered twice.
 - The same random numbers give the same sample however the strata were described: by a list, or by ranges in any order.
+- When a correction leaves a unit unneeded, it isn't requested. If it has a value already, it keeps that value and stays charged to my budget, and isn't requested again if it's needed later.
