@@ -5,7 +5,7 @@
 
 pub module
 
-part src/stratified, proofs/clusters, proofs/sample_sizes
+part src/corrections, src/stratified, proofs/clusters, proofs/sample_sizes
 
 import math
 import ./src/draw
@@ -86,8 +86,11 @@ pub type Survey {
   pub readonly starting_sample: List<Unit>,
   pub readonly request_count: Size,
 
-  // Each unit that's needed, in the order that it's requested.
+  // Each unit that's needed or was measured, in the order that it's requested.
   statuses: Map<Unit, Status>,
+
+  // The hits, in an order that shows how the starting sample leads to each.
+  trail: ProofOnly<List<Unit>> = proof_only([]),
 }
   claim @request_count <= @statuses.size <= @layout.unit_count
   claim every at in 0..@statuses.size {
@@ -97,7 +100,8 @@ pub type Survey {
     @request_count <= budget and @starting_sample.size <= budget
   }
 
-  // The units that are needed are exactly the starting sample and the neighbors of hits.
+  // The units that are needed are the starting sample and the neighbors of hits. Any other is left
+  // over from before a correction, and has a value below the threshold.
   claim every at, unit in @starting_sample { @statuses.position(unit) == at }
   claim every hit: Unit {
     every unit: Unit {
@@ -105,17 +109,13 @@ pub type Survey {
     }
   }
   claim every unit: Unit {
-    if @statuses.has(unit) { @needs(unit) and @layout.has(unit) }
-  }
-
-  // Each of the others was queued by a hit that's ahead of it, so it leads back to a starting unit.
-  claim every unit: Unit {
-    if @statuses.position(unit) is some(at) and at >= @starting_sample.size {
-      any hit: Unit {
-        @is_hit(hit) and @layout.borders(hit, unit) and @is_ahead_of(hit, at)
-      }
+    if @statuses.has(unit) {
+      @layout.has(unit) and (@needs(unit) or (@value_of(unit) is not none and not @is_hit(unit)))
     }
   }
+
+  // Every hit leads back to a starting unit.
+  claim @is_trail(@trail) and every unit: Unit { @trail.has(unit) == @is_hit(unit) }
 
   // A request is never forgotten, and the survey keeps to the terms that it was given.
   claim every pub method {
@@ -243,7 +243,11 @@ pub fn Survey.record(edit self, unit: Unit, value: F64) fails RecordError {
 
   if not value.is_finite() { fail :not_finite(unit) }
   @statuses[unit] = :measured(value)
-  if value >= @plan.threshold { enqueue(edit @statuses, @layout.neighbors(unit)) }
+  if value >= @plan.threshold {
+    enqueue(edit @statuses, @layout.neighbors(unit))
+    @trail = proof_only(@trail + [unit])
+  }
+
   proof pigeonhole_in_range(@statuses.keys(), needed => needed, 0, @layout.unit_count)
 }
 
@@ -398,7 +402,7 @@ fn Survey.clusters(self) -> List<Cluster> {
     clusters.push(Cluster { units, total: math.exact_sum(values) })
   }
 
-  proof @has_hits_ahead_of(counted, @statuses.size)
+  proof @has_hits_of_trail(counted, @trail.size)
   clusters
 }
 

@@ -15,9 +15,11 @@ spec fn Survey.are_new_hits(
     and every unit: Unit { after.has(unit) == (before.has(unit) or patch.has(unit)) }
 }
 
-// Whether a unit comes before this place in the order of requests.
-spec fn Survey.is_ahead_of(self, unit: Unit, place: Int) -> Bool {
-  @statuses.position(unit) is some(at) and at < place
+// Each unit is in the starting sample, or borders one that's ahead of it.
+spec fn Survey.is_trail(self, units: [Unit]) -> Bool {
+  every at, unit in units {
+    @starting_sample.has(unit) or any earlier in 0..at { @layout.borders(units[earlier], unit) }
+  }
 }
 
 spec fn Survey.has_hits_around(self, unit: Unit, counted: Set<Unit>) -> Bool {
@@ -33,18 +35,12 @@ spec fn Survey.has_whole_patches(self, counted: Set<Unit>) -> Bool {
 }
 
 // Counting the whole patches of the starting sample counts every hit. That's by induction on the
-// order of requests, since a hit is either a starting unit or borders a hit that's ahead of it.
-proof fn Survey.has_hits_ahead_of(self, counted: Set<Unit>, place: Int) {
-  require place <= @statuses.size
+// trail, since a hit is either a starting unit or borders a hit that's ahead of it.
+proof fn Survey.has_hits_of_trail(self, counted: Set<Unit>, place: Int) {
+  require place <= @trail.size
   require @has_whole_patches(counted), every unit in @starting_sample { counted.has(unit) }
 
-  claim every unit: Unit {
-    if @is_hit(unit) and @is_ahead_of(unit, place) { counted.has(unit) }
-  }
+  claim every at in 0..place { counted.has(@trail[at]) }
 
-  if 0 < place <= @statuses.size {
-    @has_hits_ahead_of(counted, place - 1)
-    last = @statuses.key_at(place - 1)
-    if place <= @starting_sample.size { prove @starting_sample[place - 1] == last }
-  }
+  if place > 0 { @has_hits_of_trail(counted, place - 1) }
 }

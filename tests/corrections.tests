@@ -1,0 +1,180 @@
+import patchy { CorrectionError, Estimate, Layout, Plan, RecordError, Survey, Unit }
+
+const ten = Layout.line(10)
+
+// The values that aren't 0.
+type Sheet = List<(Unit, F64)>
+
+fn value_in(sheet: Sheet, unit: Unit) -> F64 { Map.of_pairs(sheet).get(unit) else 0.0 }
+
+fn start_from(sample: [Unit], threshold: F64 = 1.0, budget: Size? = none) -> Survey {
+  Survey.from_sample(ten, sample, Plan { threshold, budget })
+}
+
+// Runs a survey, and returns the units that it asked for.
+fn go_on(edit survey: Survey, sheet: Sheet) -> List<Unit> {
+  var requests = List<Unit>()
+  survey.run(unit => {
+    requests.push(unit)
+    value_in(sheet, unit)
+  })
+
+  requests
+}
+
+fn shown(found: Estimate) -> Text {
+  "{found.total.to_fixed(4)} ± {found.standard_error.to_fixed(4)}"
+}
+
+fn result_of(survey: Survey) -> Text {
+  match survey.outcome() {
+    :complete(found) => shown(found)
+    :incomplete(shortfall) => {
+      so_far = shortfall.provisional.map(shown) else "nothing"
+      "needs {shortfall.unmeasured}, with {so_far} so far"
+    }
+  }
+}
+
+test "an extra zero is corrected, twice, and then another unit" {
+  var survey = start_from([0, 3, 7])
+  expect go_on(edit survey, [(3, 60.0), (4, 4.0)]) == [0, 3, 7, 2, 4, 5]
+  expect result_of(survey) == "120.0000 ± 81.9756"
+  for _ in 0..2 {
+    survey.correct(3, 6.0)
+    expect survey.value_of(3) == 6.0 and survey.request() is none
+    expect result_of(survey) == "18.7500 ± 12.8087"
+  }
+
+  survey.correct(4, 9.0)
+  expect result_of(survey) == "28.1250 ± 19.2130"
+}
+
+test "a value is corrected in a survey with no hits" {
+  var survey = start_from([0, 1, 5, 9], threshold: 10.0)
+  _ = go_on(edit survey, [(0, 1.0), (1, 3.0), (5, 2.0), (9, 4.0)])
+  expect result_of(survey) == "25.0000 ± 5.0000"
+  survey.correct(9, 8.0)
+  expect result_of(survey) == "35.0000 ± 12.0416"
+}
+
+test "a find that was written down as 0 reopens a complete survey" {
+  var survey = start_from([0, 3, 7])
+  expect go_on(edit survey, [(3, 6.0)]) == [0, 3, 7, 2, 4]
+  expect result_of(survey) == "20.0000 ± 16.7332"
+  survey.correct(4, 4.0)
+  expect survey.is_hit(4) and result_of(survey) == "needs [5], with 18.7500 ± 12.8087 so far"
+  expect go_on(edit survey, []) == [5]
+  expect result_of(survey) == "18.7500 ± 12.8087" and survey.request_count == 6
+}
+
+test "a correction is accepted when the budget is spent, and uses none of it" {
+  var survey = start_from([0, 3, 7], budget: 5)
+  _ = go_on(edit survey, [(3, 6.0)])
+  survey.correct(4, 4.0)
+  expect survey.request_count == 5 and survey.request() is none
+  expect result_of(survey) == "needs [5], with 18.7500 ± 12.8087 so far"
+  survey.raise_budget_to(6)
+  expect go_on(edit survey, []) == [5]
+  expect result_of(survey) == "18.7500 ± 12.8087" and survey.request_count == 6
+}
+
+test "a 7 that was a 1 stops being a hit" {
+  var survey = start_from([2, 3, 4, 8], threshold: 5.0)
+  _ = go_on(edit survey, [(3, 7.0), (8, 2.0)])
+  expect result_of(survey) == "22.5000 ± 12.7965"
+  survey.correct(3, 1.0)
+  expect not survey.is_hit(3) and result_of(survey) == "7.5000 ± 3.7081"
+}
+
+test "a correction is refused unless the unit has a value and the new one is finite" {
+  var survey = start_from([0, 3, 7])
+  expect survey.request() == 0 and survey.request() == 3
+  survey.record(0, 0.0)
+  for unit in [3, 7, 9, 10, -1] {
+    expect survey.correct(unit, 1.0) fails CorrectionError.not_recorded(unit)
+  }
+
+  for value in [F64.infinity(), -F64.infinity(), F64.nan()] {
+    expect survey.correct(0, value) fails CorrectionError.not_finite(0)
+  }
+
+  expect survey.record(0, 0.5) fails RecordError.already_recorded(0)
+  expect survey.value_of(0) == 0.0
+  survey.correct(0, 0.5)
+  expect survey.value_of(0) == 0.5 and survey.awaited() == [3] and survey.request() == 7
+}
+
+test "the neighbors of a false hit aren't requested, unless another hit needs them" {
+  var survey = start_from([3, 5], budget: 2)
+  _ = go_on(edit survey, [(3, 6.0), (5, 2.0)])
+  survey.correct(3, 0.0)
+  survey.raise_budget_to(none)
+  expect go_on(edit survey, []) == [4, 6]
+}
+
+test "the measured neighbors of a false hit don't count, and aren't requested again" {
+  var survey = start_from([0, 3])
+  _ = go_on(edit survey, [(3, 6.0), (4, 0.5)])
+  survey.correct(3, 0.0)
+  expect result_of(survey) == "0.0000 ± 0.0000"
+  expect survey.value_of(4) == 0.5 and survey.request_count == 4
+  survey.correct(3, 1.0)
+  expect survey.is_hit(3) and survey.request() is none
+}
+
+test "a patch splits in two if each half has a starting unit" {
+  var survey = start_from([2, 6])
+  _ = go_on(edit survey, [(2, 1.0), (3, 2.0), (4, 3.0), (5, 4.0), (6, 5.0)])
+  survey.correct(4, 0.5)
+  :complete(found) = survey.outcome() else panic("both halves are enclosed")
+  expect found.clusters.map(cluster => copy cluster.units) == [[2, 3], [6, 5]]
+}
+
+test "a hit that was found through a false one is kept if a later hit leads to it too" {
+  ring = Layout.from_pairs(5, [(0, 1), (1, 2), (2, 3), (3, 4), (4, 0)])
+  var survey = Survey.from_sample(ring, [0, 1], Plan { threshold: 1.0 })
+  expect go_on(edit survey, [(0, 1.0), (1, 1.0), (2, 1.0), (3, 1.0), (4, 1.0)]) == [0, 1, 4, 2, 3]
+  survey.correct(1, 0.0)
+  :complete(found) = survey.outcome() else panic("every unit is measured")
+  expect found.clusters.map(cluster => copy cluster.units) == [[0, 4, 3, 2], [1]]
+}
+
+test "a correction is refused if it would cut a hit off from the starting sample" {
+  var survey = start_from([0, 3, 7])
+  _ = go_on(edit survey, [(3, 6.0), (4, 4.0)])
+  expect survey.correct(3, 0.0) fails :cuts_off_hit(3, 4)
+  expect survey.value_of(3) == 6.0 and result_of(survey) == "18.7500 ± 12.8087"
+
+  // If both were slips, they can be corrected from the outside in, and put back from the inside.
+  survey.correct(4, 0.0)
+  survey.correct(3, 0.0)
+  expect survey.correct(4, 4.0) fails :is_cut_off(4)
+  expect survey.value_of(4) == 0.0 and result_of(survey) == "0.0000 ± 0.0000"
+  survey.correct(3, 6.0)
+  survey.correct(4, 4.0)
+  expect result_of(survey) == "18.7500 ± 12.8087" and survey.request_count == 6
+}
+
+test "a correction that would cut off a unit that's out has to wait for its value" {
+  var survey = start_from([0, 3], budget: 3)
+  _ = survey.request()
+  _ = survey.request()
+  survey.record(3, 6.0)
+  expect survey.request() == 2
+  expect survey.correct(3, 0.0) fails :cuts_off_awaited(3, 2)
+  survey.record(2, 0.0)
+  survey.correct(3, 0.0)
+  expect result_of(survey) == "needs [0], with nothing so far"
+}
+
+test "each refusal's message names the unit" {
+  errors: List<CorrectionError> = [
+    :not_recorded(3),
+    :not_finite(3),
+    :is_cut_off(3),
+    :cuts_off_hit(3, 4),
+    :cuts_off_awaited(3, 4),
+  ]
+  expect errors.all(error => "{error}".contains("unit 3 "))
+}
