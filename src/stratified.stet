@@ -198,6 +198,10 @@ pub fn StratifiedSurvey.record(edit self, unit: Unit, value: F64) fails RecordEr
   @survey.record(unit, value)
 }
 
+pub fn StratifiedSurvey.correct(edit self, unit: Unit, value: F64) fails CorrectionError {
+  @survey.correct(unit, value)
+}
+
 pub fn StratifiedSurvey.run<E>(edit self, measure: fn(Unit) -> F64 fails E) fails E | RecordError {
   claim if succeeds { @survey.has_nothing_to_request() }
   claim if succeeds {

@@ -72,6 +72,29 @@ test "a budget that ends at a boundary gives provisional figures, until it's rai
   expect survey.plan().budget == 7 and figures_of(finish(survey, across)) == across_figures
 }
 
+test "a correction joins two patches across a boundary" {
+  var survey = start_from([0, 3, 5, 9])
+  survey.run(unit => if unit == 3 { 6.0 } else if unit == 5 { 2.0 } else { 0.0 })
+  expect survey.request_count() == 7 and [2, 4, 6].all(unit => survey.value_of(unit) == 0.0)
+  expect figures_of(finish(survey, []))
+    == ["18.0000 ± 9.7980", "12.0000 ± 8.4853", "6.0000 ± 4.8990"]
+
+  survey.correct(4, 4.0)
+  expect survey.value_of(4) == 4.0 and survey.request() is none
+  found = finish(survey, [])
+  expect found.clusters.any(cluster => cluster.units == [3, 4, 5])
+  expect figures_of(found) == ["15.0000 ± 6.7082", "7.5000 ± 3.3541", "7.5000 ± 3.3541"]
+}
+
+test "a correction is refused for the same reasons as without strata" {
+  var survey = start_from([0, 3, 7, 9])
+  expect survey.correct(3, 1.0) fails :not_recorded(3)
+  survey.run(unit => across[unit])
+  expect survey.correct(3, F64.nan()) fails :not_finite(3)
+  expect survey.correct(3, 0.0) fails :cuts_off_hit(3, 4)
+  expect figures_of(finish(survey, [])) == across_figures
+}
+
 test "without hits it's ordinary stratified sampling, and an empty stratum gives 0" {
   strata = Strata.from_ranges(ten, [[(0, 3)], [], [(4, 9)]])
   var survey = StratifiedSurvey.from_sample(ten, strata, [0, 1, 5, 9], Plan { threshold: 10.0 })
