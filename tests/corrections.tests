@@ -178,3 +178,41 @@ test "each refusal's message names the unit" {
   ]
   expect errors.all(error => "{error}".contains("unit 3 "))
 }
+
+// Whether a fresh survey of the right values measures every hit that this one has.
+fn finds_every_hit(fresh: Survey, survey: Survey, values: [F64]) -> Bool {
+  for unit, value in values {
+    is_hit = survey.value_of(unit) is not none and value >= survey.plan.threshold
+    if is_hit and not fresh.is_hit(unit) { return false }
+  }
+
+  true
+}
+
+// This tries every arrangement of hits on a small grid, with a starting unit in each row. Getting
+// just the fresh survey's result is what keeps a corrected one unbiased.
+test "a survey with any one slip is corrected to give just what it would have without it" {
+  grid = Layout.grid(3, 2)
+  plan = Plan { threshold: 1.0 }
+  sample = [each(0..3), each(3..6)]
+  for hits in 0..64 {
+    values = List.filled_by(6, unit => F64((hits >> unit) & 1) + F64(unit) / 8.0)
+    var fresh = Survey.from_sample(grid, sample, plan)
+    fresh.run(unit => values[unit])
+    for slip in 0..6 {
+      for wrong in [0.0, 60.0] {
+        var survey = Survey.from_sample(grid, sample, plan)
+        survey.run(unit => if unit == slip { wrong } else { values[unit] })
+        if survey.value_of(slip) is none { continue }
+        if not finds_every_hit(fresh, survey, values) {
+          expect survey.correct(slip, values[slip]) fails :cuts_off_hit(_, _)
+          continue
+        }
+
+        survey.correct(slip, values[slip])
+        survey.run(unit => values[unit])
+        expect survey.outcome() == fresh.outcome()
+      }
+    }
+  }
+}

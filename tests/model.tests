@@ -1,8 +1,8 @@
-// Takes a survey through any order of requests, answers and budget raises, as several crews would.
-// After each step, it's compared with a slow model that's written from the spec.
+// Takes a survey through any order of requests, answers, corrections and budget raises, as several
+// crews would. After each step, it's compared with a slow model that's written from the spec.
 import patchy {
-  Estimate, Layout, Outcome, Plan, Shortfall, Strata, StratifiedEstimate, StratifiedOutcome,
-  StratifiedSurvey, Survey,
+  CorrectionError, Estimate, Layout, Outcome, Plan, Shortfall, Strata, StratifiedEstimate,
+  StratifiedOutcome, StratifiedSurvey, Survey,
 }
 
 const side = 4
@@ -12,7 +12,7 @@ const threshold = 2
 
 type Cell = Int where 0 <= it < cell_count
 type Value = Int where 0 <= it <= 3
-type Step = request | answer(u8) | record(Cell) | raise_budget | run
+type Step = request | answer(u8) | record(Cell) | correct(Cell, Value) | raise_budget | run
 
 type Model {
   values: [Value; cell_count],
@@ -56,6 +56,27 @@ fn Model.cluster_of(self, cell: Int) -> List<Int> {
   found
 }
 
+// Whether the starting sample leads to every hit, and to every cell that may come back as one.
+fn Model.has_nothing_cut_off(self) -> Bool {
+  reached = @starting.flat_map(cell => @cluster_of(cell))
+  cells.filter(cell => @is_hit(cell) or @awaited().has(cell)).all(cell => {
+    reached.has(cell) or reached.any(hit => @is_hit(hit) and touch(hit, cell))
+  })
+}
+
+// Returns whether the correction is accepted.
+fn Model.correct(edit self, cell: Int, value: Value) -> Bool {
+  var corrected = copy self
+  corrected.values[cell] = value
+  if not @measured.has(cell) or not corrected.has_nothing_cut_off() { return false }
+  @values[cell] = value
+  true
+}
+
+fn Model.value_of(self, cell: Int) -> F64? {
+  if @measured.has(cell) { F64(@values[cell]) } else { none }
+}
+
 fn Model.expect_outcome(self, outcome: Outcome) {
   unmeasured = @needed().filter(cell => not @measured.has(cell))
   expect (outcome is :complete(_)) == unmeasured.is_empty()
@@ -96,6 +117,11 @@ fn take_step(edit survey: Survey, edit model: Model, step: Step) {
     } else {
       expect survey.record(cell, 9.0) fails :not_requested(_)
     }
+    :correct(cell, value) => if model.correct(cell, value) {
+      survey.correct(cell, F64(value))
+    } else {
+      expect survey.correct(cell, F64(value)) fails CorrectionError(_)
+    }
     :raise_budget => {
       model.budget += 1
       survey.raise_budget_to(model.budget)
@@ -126,6 +152,7 @@ test "a survey agrees with the model after every step" (
   for step in steps {
     take_step(edit survey, edit model, step)
     expect survey.request_count == model.requested.size and survey.awaited() == model.awaited()
+    expect cells.all(cell => survey.value_of(cell) == model.value_of(cell))
     model.expect_outcome(survey.outcome())
   }
 }
@@ -144,6 +171,11 @@ fn follow_step(edit survey: StratifiedSurvey, model: Model, step: Step, awaited:
       survey.record(cell, F64(model.values[cell]))
     } else {
       expect survey.record(cell, 9.0) fails :already_recorded(_) | :not_requested(_)
+    }
+    :correct(cell, value) => if model.value_of(cell) == F64(value) {
+      survey.correct(cell, F64(value))
+    } else {
+      expect survey.correct(cell, F64(value)) fails CorrectionError(_)
     }
     :raise_budget => survey.raise_budget_to(model.budget)
     :run => survey.run(cell => F64(model.values[cell]))
@@ -184,6 +216,7 @@ test "a survey with strata agrees with the model after every step" (
     take_step(edit plain, edit model, step)
     follow_step(edit survey, model, step, awaited)
     expect survey.request_count() == model.requested.size and survey.awaited() == model.awaited()
+    expect cells.all(cell => survey.value_of(cell) == model.value_of(cell))
     model.expect_outcome(without_strata(survey.outcome()))
   }
 }
