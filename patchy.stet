@@ -5,7 +5,7 @@
 
 pub module
 
-part src/corrections, src/stratified, proofs/clusters, proofs/sample_sizes
+part src/corrections, src/stratified, proofs/clusters, proofs/corrections, proofs/sample_sizes
 
 import math
 import ./src/draw
@@ -127,6 +127,13 @@ pub type Survey {
     identical(@layout, old @layout) and @starting_sample == old @starting_sample
   }
   claim every pub method except [raise_budget_to] { identical(@plan, old @plan) }
+
+  // A value never changes by accident.
+  claim every pub method except [correct] {
+    every unit: Unit {
+      if (old self).value_of(unit) is some(value) { identical(@value_of(unit), some(value)) }
+    }
+  }
 
 // Starts a survey by drawing `sample_size` different units. `random_below(n)` has to return each of
 // 0 to n - 1 with the same chance.

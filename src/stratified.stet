@@ -30,6 +30,13 @@ pub type StratifiedSurvey {
   }
   claim every pub method except [raise_budget_to] { identical(@survey.plan, old @survey.plan) }
 
+  // A value never changes by accident.
+  claim every pub method except [correct] {
+    every unit: Unit {
+      if (old self).value_of(unit) is some(value) { identical(@value_of(unit), some(value)) }
+    }
+  }
+
 // These are like Outcome and Shortfall.
 pub type StratifiedOutcome = complete(StratifiedEstimate) | incomplete(StratifiedShortfall)
 pub data StratifiedShortfall { unmeasured: List<Unit>, provisional: StratifiedEstimate? }
@@ -199,6 +206,23 @@ pub fn StratifiedSurvey.record(edit self, unit: Unit, value: F64) fails RecordEr
 }
 
 pub fn StratifiedSurvey.correct(edit self, unit: Unit, value: F64) fails CorrectionError {
+  claim succeeds == (old @survey).can_correct(unit, value)
+  claim if fails CorrectionError(error) { error.is_true_of(old @survey, unit, value) }
+  claim if succeeds { @value_of(unit) == value } else { identical(self, old self) }
+  claim if succeeds { @is_hit(unit) == (value >= @plan().threshold) }
+  claim if (old self).value_of(unit) == value { identical(self, old self) }
+  claim @request_count() == old @request_count()
+  claim every other: Unit {
+    @survey.was_requested(other) == (old @survey).was_requested(other)
+  }
+
+  claim every other: Unit {
+    other == unit or identical(@value_of(other), (old self).value_of(other))
+  }
+
+  claim terminates
+  claim never panics
+
   @survey.correct(unit, value)
 }
 
