@@ -1,7 +1,7 @@
 # Notes
 
 ## Open questions about the spec
-- **May a hit be left out of the estimate, so that every correction can be accepted?** The ticket allows any finite value, but some corrections would leave a hit that no starting unit leads to. Say that I start at unit 3, record it as 6, find a 4 at unit 4, and then correct unit 3 to 0. Counting unit 4 would bias the total (rule 6), and leaving it out would break rule 8. The rules outrank the ticket, so just those corrections are refused (rule 20). If rule 8 only covered the hits that a starting unit leads to, they could all be accepted, and the figures would be those of a survey with no slip.
+- **May a hit be left out of the estimate, so that every correction can be accepted?** The ticket allows any finite value, but some corrections would leave a hit that no starting unit leads to. Say that I start at unit 3, record it as 6, find a 4 at unit 4, and then correct unit 3 to 0. Counting unit 4 would bias the total (rule 6), and leaving it out would break rule 8. The rules outrank the ticket, so just those corrections are refused (rule 20). One that would cut off a unit that's still out is refused until that unit is recorded, since it may be such a hit. If rule 8 only covered the hits that a starting unit leads to, they could all be accepted, and the figures would be those of a survey with no slip.
 
 ## Rules that must always hold
 These hold with or without strata.

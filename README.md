@@ -44,6 +44,7 @@ Units are numbered from 0, and a value is any finite F64.
 | `Survey.from_sample(layout, units, plan)` | Starts from a simple random sample that you drew earlier. |
 | `survey.run(measure)` | Calls `measure` on each unit that's needed, the starting sample first. If that fails, so does `run`, and the unit is awaited until you `record` it. |
 | `survey.request()`, `survey.record(unit, value)` | Do the same a step at a time. Several units can be out at once, and come back in any order. |
+| `survey.correct(unit, value)` | Replaces a value that was mistyped. Recording a unit twice is refused. |
 | `survey.awaited()`, `value_of(unit)`, `is_hit(unit)` | Say what's still out, and what came back. |
 | `survey.raise_budget_to(budget)` | Lets a survey that ran out go on. |
 | `survey.outcome()` | Gives `:complete` with the `total`, `standard_error` and `clusters`, or `:incomplete` with the `unmeasured` units and a `provisional` estimate. If a figure overflows an F64, a complete result fails, and an incomplete one has no provisional estimate. |
@@ -92,7 +93,7 @@ Strata are numbered from 0, and work with any layout. One needn't be connected, 
 | `strata.sizes`, `strata.stratum_of(unit)` | Say how many units each stratum has, and where a unit is. |
 | `StratifiedSurvey.draw(layout, strata, sizes, plan, random_below)` | Draws a simple random sample from each stratum, with one size for each: at least 2, or else all of its units. A refusal names the stratum. The plan's budget is for the whole survey. |
 | `StratifiedSurvey.from_sample(layout, strata, units, plan)` | Starts from such a sample that you drew earlier. |
-| `run`, `request`, `record`, `awaited`, `value_of`, `is_hit`, `raise_budget_to` | Work as on a `Survey`. Its fields are the methods `plan()`, `starting_sample()` and `request_count()` here. |
+| `run`, `request`, `record`, `correct`, `awaited`, `value_of`, `is_hit`, `raise_budget_to` | Work as on a `Survey`. Its fields are the methods `plan()`, `starting_sample()` and `request_count()` here. |
 | `survey.outcome()` | Works as on a `Survey`, but an estimate has `whole`, `strata` and `clusters`. The whole and each stratum get a `Figure`, with a `total`, a `standard_error` and `is_fallback`. |
 
 A stratum's figure counts only its own units' values, wherever their patch was entered. The strata's totals add up to the whole, apart from rounding, and an empty stratum gives 0 ± 0.
@@ -102,10 +103,55 @@ A standard error is the root of an estimated variance. That estimate is right on
 
 The total is unaffected, and there's nothing to redo. Treat a fallback as rough, and say that it's one when you report it. It tends to be too large, and can be far too large where many units have similar values other than 0. The whole and each stratum are marked separately. A variance that's negative only by rounding gives a standard error of 0, and isn't a fallback.
 
+## Correcting a value
+You can correct a recorded value at any point, with or without strata, and as often as you like. That isn't a request, and uses none of your budget.
+
+```stet
+import local/patchy { Layout, Plan, Survey }
+
+fn report(survey: Survey) {
+  :complete(found) = survey.outcome() else return Console.print("There's more to measure.")
+  Console.print("{found.total.to_fixed(2)} ± {found.standard_error.to_fixed(2)}")
+}
+
+fn main() {
+  sheet = [0.0, 0.0, 0.0, 60.0, 4.0, 0.0, 0.0, 0.0, 0.0, 0.0]  // The 60 should be a 6.
+  var survey = Survey.from_sample(Layout.line(10), [0, 3, 7], Plan { threshold: 1.0 })
+  survey.run(unit => sheet[unit])
+  report(survey)  // 120.00 ± 81.98
+
+  survey.correct(3, 6.0)
+  survey.run(unit => sheet[unit])  // A correction can leave more to measure.
+  report(survey)  // 18.75 ± 12.81
+}
+```
+
+If the unit becomes a hit, its neighbors are needed, so a complete survey may be incomplete again. If it stops being a hit, neighbors that were only needed for its sake aren't requested. Those that were already measured keep their values, and don't count.
+
+A refusal is a `CorrectionError` that names the unit, and it changes nothing. A hit that no starting unit leads to, through other hits, can't be counted without bias, so the last three keep that from happening.
+
+| Refusal | Why | What to do |
+|-|-|-|
+| `:not_recorded(unit)` | The unit has no value. | If it's out, `record` it. |
+| `:not_finite(unit)` | The new value isn't finite. | Give one that is. |
+| `:cuts_off_awaited(unit, awaited)` | The unit would stop being a hit, and it's the only way to a unit that's still out, which may be a hit. | Record that unit, and try again. |
+| `:cuts_off_hit(unit, hit)` | The unit would stop being a hit, and it's the only way to another hit. | If that one was mistyped too, correct it first. Otherwise start again, as below. |
+| `:is_cut_off(unit)` | The unit would become a hit, but an earlier correction left it with no hit beside it, and it isn't a starting unit. | Nothing, since it doesn't count. Correct it if a neighbor becomes a hit later. |
+
+Starting again from the same sample needs no value to be measured or typed twice. It gives the result that you'd have had without the slip, which leaves out the hits that were cut off. If unit 3 above was really 0:
+
+```stet
+var again = Survey.from_sample(Layout.line(10), survey.starting_sample, survey.plan)
+again.run(unit => if unit == 3 { 0.0 } else { survey.value_of(unit) else sheet[unit] })
+```
+
+The new survey doesn't know about requests that the old one spent on units that were cut off, so take those off its budget if they matter.
+
 ## Time and memory
 - **Memory** depends on the units that a survey *needs*, which are the starting sample and every neighbor of a hit, and not on the size of the population. A complete survey requests all of those, and two million take about a second and 150 to 300 MB.
 - **A budget limits the measuring, and not the memory,** since an incomplete result lists every unit that's needed. On a line with a `reach` of 5 million, one hit needs up to 10 million units, and takes about 550 MB even with a budget of 10.
 - **Time** grows with the number of hits times the neighbors that each has. 10,000 hits with a `reach` of 10,000 take 1 to 2 s, and 40,000 with a `reach` of 40,000 take about 25 s. For a long reach, group the records into blocks, and make each block a unit.
+- **A correction** that stops a unit from being a hit follows every patch again, which takes about 0.4 s for two million units. One that makes a hit looks through the starting sample and the unit's neighbors, and any other is one lookup.
 - **Strata** cost time and memory for each range, whatever its size. 10,000 strata with 200,000 starting units and a patch across every boundary take about 0.3 s. Time grows as the square of the number of differently shaped clusters that reach into any one stratum, where a shape is the number of units in each stratum. 20,000 take about 2.5 s, as when one stratum lies between 10,000 others and a patch crosses each boundary.
 
 ## Reading the result
@@ -117,14 +163,15 @@ The total is unaffected, and there's nothing to redo. Treat a fallback as rough,
 - **Layouts.** Neighbors are always mutual. A line, a grid, and a layout from pairs or lists have just the neighbors that you described. One is refused only for a unit that doesn't exist, a one-way list or more than 2^56 cells.
 - **Starting.** `from_sample` succeeds exactly when the sample's units are different and in the layout, there are at least 2 or else all of them, the budget covers them, and the threshold is a number. `draw` judges a plan the same way, before it asks for any random number, and starts from as many different units as you asked for.
 - **Requests.** No unit is requested twice, and the requests never exceed the budget. The starting sample comes first, and any other unit is a hit's neighbor. `request` gives none exactly when the budget is spent or every unit that's needed so far has been requested.
-- **Values.** `record` accepts exactly a finite value for an awaited unit, and that value never changes. The unit is then a hit exactly if it meets the threshold. Raising the budget never lowers it, and changes nothing else.
+- **Values.** `record` accepts exactly a finite value for an awaited unit, and only `correct` ever changes that value. The unit is then a hit exactly if it meets the threshold. Raising the budget never lowers it, and changes nothing else.
+- **Corrections.** `correct` accepts exactly a finite value for a recorded unit, unless that would leave a hit or an awaited unit with no chain of hits leading to it from the starting sample. The unit then has that value, and is a hit exactly if it meets the threshold. No other value changes, and nor do the requests or the budget. A refusal names the unit and a fault that's really there. A refusal changes nothing, and nor does a correction to the same value. The other rules here still hold after any corrections.
 - **`run`** measures each unit that it requests once, and records that answer for that unit. Unless your measuring fails or gives a value that isn't finite, it stops only when `request` would give none.
 - **Results.** `outcome` gives an incomplete result exactly when a starting unit or a neighbor of a hit hasn't been measured. That lists just the missing ones, and has a provisional estimate exactly if the starting sample is measured and the arithmetic reports no overflow.
 - **Clusters.** Every hit and every starting unit is in exactly one of an estimate's clusters, and no other unit is in any. So a bordering unit counts only if it was in the starting sample. A cluster is either one starting unit below the threshold, or one whole connected patch of the hits found so far, with a starting unit in it. Its total is the sum of its values, by `math.exact_sum`.
-- **Ending.** `draw`, `run` and the search for clusters always end, and never panic, with or without strata.
+- **Ending.** `draw`, `run`, `correct` and the search for clusters always end, and never panic, with or without strata.
 - **Describing strata.** Each unit is in just the stratum that you described, and `sizes` counts them. A list or ranges are accepted exactly when they put every unit of the layout in a stratum once, and cover no other unit. A refusal names a unit that has the fault it gives.
 - **Starting with strata.** A plan is accepted exactly when the strata have as many units as the layout, each has a sample size of at least 2 or else all of its units, the budget covers their sum, and the threshold is a number. An earlier sample's units also have to be different and in the layout. `draw` judges the plan before it asks for any random number, and gives each stratum as many different starting units as you asked for. A refusal over a sample size names a stratum that has that fault.
-- **Going on with strata.** The rules above for requests, values, results and clusters hold for a `StratifiedSurvey` too. Its `run` only measures the unit that it has just requested, and records that answer for it. The function that splits a cluster gives each stratum just its own units' number and sum.
+- **Going on with strata.** The rules above for requests, values, corrections, results and clusters hold for a `StratifiedSurvey` too. Its `run` only measures the unit that it has just requested, and records that answer for it. The function that splits a cluster gives each stratum just its own units' number and sum.
 
 ### Where the proofs stop
 - **At your closures.** Stet proves `draw` and `run` only for the closures that this project passes them. Those in proved.stet give any series of answers, and can fail at any point. Your own closure isn't looked at, so it may still panic, never return, or give numbers that aren't fair. To have a rule proved with it, put a claim on your function that makes the call.
@@ -134,11 +181,12 @@ The total is unaffected, and there's nothing to redo. Treat a fallback as rough,
 ## What's only tested
 - **The arithmetic.** Over every possible starting sample of many small populations, the estimates average to the true total, and the squared standard errors to the true variance. Large cases are compared with exact fractions, and test/large.stet surveys millions of units. That an overflow is only reported for a figure that's too large is also just tested.
 - **The arithmetic with strata.** Over every possible sample of many small populations, the whole and each stratum average to their true totals. Each standard error or fallback matches the textbook's sums, whose variances average to the true ones. A single stratum gives the same sample and figures as none, and test/many_strata.stet surveys 10,000 strata.
+- **That a corrected survey gives the figures that it would have without the slip.** That's tried for any one slip in every arrangement of hits on a small grid, and test/corrections.stet corrects surveys of millions of units.
 - **That the exact variance is never negative without strata,** whatever the values. That's worked out in exact integers for every population of up to 30 units, and for generated ones of up to 2^56 units, with either samples of up to 40 or clusters of up to 8 units. The rounding error is compared with exact fractions where the variance's terms cancel the most, from tiny samples to those that leave out one unit.
 - **The fairness of the draw,** over every sequence of random numbers for up to 7 units, with and without strata.
 - Which reason a `LayoutError`, a `PlanError` or a `RecordError` gives, and that a unit stays awaited if measuring it fails.
 
-Surveys whose requests, answers and budget raises come in any order are also compared with a slow model, with and without strata.
+Surveys whose requests, answers, corrections and budget raises come in any order are also compared with a slow model, with and without strata.
 
 ## What's checked on every call
 - Plans, neighbor lists, random numbers and values are checked as they come in, and a bad one fails with a reason.

@@ -156,6 +156,14 @@ test "a correction is refused if it would cut a hit off from the starting sample
   expect result_of(survey) == "18.7500 ± 12.8087" and survey.request_count == 6
 }
 
+test "after such a refusal, starting again from the same sample measures nothing twice" {
+  var survey = start_from([0, 3, 7])
+  _ = go_on(edit survey, [(3, 6.0), (4, 4.0), (7, 0.5)])
+  var again = Survey.from_sample(ten, survey.starting_sample, survey.plan)
+  again.run(unit => if unit == 3 { 0.0 } else { survey.value_of(unit) else panic("it's known") })
+  expect result_of(again) == "1.6667 ± 1.3944"
+}
+
 test "a correction that would cut off a unit that's out has to wait for its value" {
   var survey = start_from([0, 3], budget: 3)
   _ = survey.request()
