@@ -160,22 +160,25 @@ The new survey doesn't know about requests that the old one spent on units that 
 - A standard error that's tiny beside the total may be mostly rounding, and may even show as 0. That starts at about 1e-7 of the total, or 1e-5 with a patch of a million units.
 
 ## What's proved
+The proofs cover which units are requested, which values are kept and which clusters are found. The totals and standard errors are only tested.
+
 - **Layouts.** Neighbors are always mutual. A line, a grid, and a layout from pairs or lists have just the neighbors that you described. One is refused only for a unit that doesn't exist, a one-way list or more than 2^56 cells.
 - **Starting.** `from_sample` succeeds exactly when the sample's units are different and in the layout, there are at least 2 or else all of them, the budget covers them, and the threshold is a number. `draw` judges a plan the same way, before it asks for any random number, and starts from as many different units as you asked for.
-- **Requests.** No unit is requested twice, and the requests never exceed the budget. The starting sample comes first, and any other unit is a hit's neighbor. `request` gives none exactly when the budget is spent or every unit that's needed so far has been requested.
+- **Requests.** No unit is requested twice, and the requests never exceed the budget. The starting sample comes first, and any other unit is a hit's neighbor when it's requested. `request` gives none exactly when the budget is spent or every unit that's needed so far has been requested.
 - **Values.** `record` accepts exactly a finite value for an awaited unit, and only `correct` ever changes that value. The unit is then a hit exactly if it meets the threshold. Raising the budget never lowers it, and changes nothing else.
-- **Corrections.** `correct` accepts exactly a finite value for a recorded unit, unless that would leave a hit or an awaited unit with no chain of hits leading to it from the starting sample. The unit then has that value, and is a hit exactly if it meets the threshold. No other value changes, and nor do the requests or the budget. A refusal names the unit and a fault that's really there. A refusal changes nothing, and nor does a correction to the same value. The other rules here still hold after any corrections.
+- **Corrections.** `correct` accepts exactly a finite value for a recorded unit, unless that would leave a hit or an awaited unit with no chain of hits leading to it from the starting sample. The unit then has that value, and is a hit exactly if it meets the threshold. No other value changes, and nor do the requests or the budget. A refusal names the unit and changes nothing, and any hit or awaited unit that it says would be cut off really would be. A correction to the same value changes nothing. The other rules here still hold after any corrections.
 - **`run`** measures each unit that it requests once, and records that answer for that unit. Unless your measuring fails or gives a value that isn't finite, it stops only when `request` would give none.
-- **Results.** `outcome` gives an incomplete result exactly when a starting unit or a neighbor of a hit hasn't been measured. That lists just the missing ones, and has a provisional estimate exactly if the starting sample is measured and the arithmetic reports no overflow.
-- **Clusters.** Every hit and every starting unit is in exactly one of an estimate's clusters, and no other unit is in any. So a bordering unit counts only if it was in the starting sample. A cluster is either one starting unit below the threshold, or one whole connected patch of the hits found so far, with a starting unit in it. Its total is the sum of its values, by `math.exact_sum`.
+- **Results.** `outcome` gives an incomplete result exactly when a starting unit or a neighbor of a hit hasn't been measured. It lists just those units. It has a provisional estimate once the starting sample is measured, unless the arithmetic reports an overflow.
+- **Clusters.** Every hit and every starting unit is in exactly one of an estimate's clusters, and no other unit is in any. So a bordering unit is in one only if it was in the starting sample. A cluster is either one starting unit below the threshold, or one whole connected patch of the hits found so far, with a starting unit in it. Its total is the sum of its values, rounded once.
 - **Ending.** `draw`, `run`, `correct` and the search for clusters always end, and never panic, with or without strata.
 - **Describing strata.** Each unit is in just the stratum that you described, and `sizes` counts them. A list or ranges are accepted exactly when they put every unit of the layout in a stratum once, and cover no other unit. A refusal names a unit that has the fault it gives.
 - **Starting with strata.** A plan is accepted exactly when the strata have as many units as the layout, each has a sample size of at least 2 or else all of its units, the budget covers their sum, and the threshold is a number. An earlier sample's units also have to be different and in the layout. `draw` judges the plan before it asks for any random number, and gives each stratum as many different starting units as you asked for. A refusal over a sample size names a stratum that has that fault.
-- **Going on with strata.** The rules above for requests, values, corrections, results and clusters hold for a `StratifiedSurvey` too. Its `run` only measures the unit that it has just requested, and records that answer for it. The function that splits a cluster gives each stratum just its own units' number and sum.
+- **Going on with strata.** The rules above for requests, values, corrections, results and clusters hold for a `StratifiedSurvey` too. Its `run` only measures the unit that it has just requested, and records that answer for it. A cluster's units and values are split correctly among the strata.
 
 ### Where the proofs stop
 - **At your closures.** Stet proves `draw` and `run` only for the closures that this project passes them. Those in proved.stet give any series of answers, and can fail at any point. Your own closure isn't looked at, so it may still panic, never return, or give numbers that aren't fair. To have a rule proved with it, put a claim on your function that makes the call.
-- **At the clusters.** Nothing about the weights, an estimated total, a standard error or a fallback is proved, for the whole or for a stratum. Nor is it proved that the arithmetic never panics, or that it succeeds for a complete survey.
+- **At the figures.** Nothing about the weights, an estimated total, a standard error or a fallback is proved, for the whole or for a stratum. So it's only tested that each cluster counts once toward the total, that a stratum's figure counts just its own units' values, and that a complete survey gives figures at all.
+- **At panics.** Only the calls under Ending are proved never to panic. For the others, such as making a layout or strata, `from_sample` and `outcome`, the rules hold whenever the call doesn't panic.
 - **At time and memory.** No proof limits either, or rules out running out of memory.
 
 ## What's only tested
@@ -184,7 +187,7 @@ The new survey doesn't know about requests that the old one spent on units that 
 - **That a corrected survey gives the figures that it would have without the slip.** That's tried for any one slip in every arrangement of hits on a small grid, and test/corrections.stet corrects surveys of millions of units.
 - **That the exact variance is never negative without strata,** whatever the values. That's worked out in exact integers for every population of up to 30 units, and for generated ones of up to 2^56 units, with either samples of up to 40 or clusters of up to 8 units. The rounding error is compared with exact fractions where the variance's terms cancel the most, from tiny samples to those that leave out one unit.
 - **The fairness of the draw,** over every sequence of random numbers for up to 7 units, with and without strata.
-- Which reason a `LayoutError`, a `PlanError` or a `RecordError` gives, and that a unit stays awaited if measuring it fails.
+- Which reason a `LayoutError`, a `PlanError`, a `RecordError` or a `CorrectionError` gives, and that a unit stays awaited if measuring it fails.
 
 Surveys whose requests, answers, corrections and budget raises come in any order are also compared with a slow model, with and without strata.
 
