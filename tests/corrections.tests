@@ -140,6 +140,60 @@ test "a hit that was found through a false one is kept if a later hit leads to i
   expect found.clusters.map(cluster => copy cluster.units) == [[0, 4, 3, 2], [1]]
 }
 
+fn clusters_of(survey: Survey) -> List<List<Unit>> {
+  :complete(found) = survey.outcome() else panic("it should be complete")
+  found.clusters.map(cluster => copy cluster.units)
+}
+
+test "a hit that only a false one led to keeps its value, and doesn't count" {
+  var survey = start_from([0, 3, 7])
+  expect go_on(edit survey, [(3, 6.0), (4, 4.0)]) == [0, 3, 7, 2, 4, 5]
+  expect result_of(survey) == "18.7500 ± 12.8087"
+
+  survey.correct(3, 0.0)
+  expect result_of(survey) == "0.0000 ± 0.0000" and clusters_of(survey) == [[0], [3], [7]]
+  expect survey.value_of(4) == 4.0 and survey.is_hit(4) and survey.request_count == 6
+
+  survey.correct(3, 6.0)
+  expect survey.request() is none and result_of(survey) == "18.7500 ± 12.8087"
+}
+
+test "a value that went on the wrong line is moved, and counts once a patch reaches it" {
+  var survey = start_from([3, 6])
+  expect survey.request() == 3 and survey.request() == 6
+  survey.record(3, 9.0)
+  expect go_on(edit survey, []) == [2, 4]
+
+  survey.correct(3, 0.0)
+  survey.correct(4, 9.0)
+  expect survey.request() is none
+
+  survey.record(6, 5.0)
+  expect go_on(edit survey, [(5, 2.0)]) == [5, 7]
+  expect result_of(survey) == "30.0000 ± 20.4939" and clusters_of(survey) == [[3], [6, 5, 4]]
+}
+
+test "a unit that's cut off while it's out stays awaited, and holds nothing up" {
+  var survey = start_from([0, 3, 7])
+  for unit in [0, 3, 7] {
+    expect survey.request() == unit
+    survey.record(unit, value_in([(3, 6.0)], unit))
+  }
+
+  expect survey.request() == 2
+  survey.correct(3, 0.0)
+  expect survey.awaited() == [2] and survey.request() is none
+  expect result_of(survey) == "0.0000 ± 0.0000"
+
+  survey.record(2, 5.0)
+  expect survey.request() is none and result_of(survey) == "0.0000 ± 0.0000"
+
+  survey.correct(3, 6.0)
+  expect result_of(survey) == "needs [4, 1], with 20.6250 ± 14.0896 so far"
+  expect go_on(edit survey, []) == [4, 1]
+  expect result_of(survey) == "20.6250 ± 14.0896"
+}
+
 test "a correction is refused if it would cut a hit off from the starting sample" {
   var survey = start_from([0, 3, 7])
   _ = go_on(edit survey, [(3, 6.0), (4, 4.0)])

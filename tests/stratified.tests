@@ -86,6 +86,26 @@ test "a correction joins two patches across a boundary" {
   expect figures_of(found) == ["15.0000 ± 6.7082", "7.5000 ± 3.3541", "7.5000 ± 3.3541"]
 }
 
+test "a patch is cut off, and then reached from its other side" {
+  var survey = start_from([0, 3, 7, 9])
+  values = [0.0, 0.0, 0.0, 6.0, 4.0, 2.0, 0.0, 0.0, 0.0, 3.0]
+  survey.run(unit => values[unit])
+  expect survey.request_count() == 9 and shown(finish(survey, []).whole, 4) == "24.0000 ± 7.7736"
+
+  for (unit, value) in [(3, 0.0), (6, 1.0)] {
+    survey.correct(unit, value)
+    expect survey.request() is none
+    expect figures_of(finish(survey, []))
+      == ["9.0000 ± 7.3485", "0.0000 ± 0.0000", "9.0000 ± 7.3485"]
+  }
+
+  survey.correct(7, 2.0)
+  expect survey.request() is none and survey.request_count() == 9
+  found = finish(survey, [])
+  expect found.clusters.any(cluster => cluster.units == [7, 6, 5, 4])
+  expect figures_of(found) == ["18.6429 ± 5.5920", "0.0000 ± 0.0000", "18.6429 ± 5.5920"]
+}
+
 test "a correction is refused for the same reasons as without strata" {
   var survey = start_from([0, 3, 7, 9])
   expect survey.correct(3, 1.0) fails :not_recorded(3)
