@@ -194,6 +194,23 @@ test "a unit that's cut off while it's out stays awaited, and holds nothing up" 
   expect result_of(survey) == "20.6250 ± 14.0896"
 }
 
+test "a unit that's cut off stays charged to the budget, and its neighbors aren't requested" {
+  var survey = start_from([6, 4], budget: 4)
+  sheet: Sheet = [(4, 4.0), (7, 4.0)]
+  expect go_on(edit survey, sheet + [(6, 6.0)]) == [6, 4, 5, 7]
+
+  survey.correct(6, 0.0)
+  expect survey.request() is none
+  expect result_of(survey) == "needs [3], with 20.0000 ± 17.8885 so far"
+
+  survey.raise_budget_to(5)
+  expect go_on(edit survey, sheet) == [3]
+  expect result_of(survey) == "20.0000 ± 17.8885"
+
+  survey.raise_budget_to(none)
+  expect survey.request() is none
+}
+
 test "a correction is refused if it would cut a hit off from the starting sample" {
   var survey = start_from([0, 3, 7])
   _ = go_on(edit survey, [(3, 6.0), (4, 4.0)])
