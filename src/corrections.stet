@@ -196,9 +196,7 @@ fn Survey.needed_without(self, lowered: Unit) -> (Set<Unit>, List<Unit>) {
 // The claims above are written in terms of these definitions.
 
 pub spec fn Survey.can_correct(self, unit: Unit, value: F64) -> Bool {
-  if @value_of(unit) is none or not value.is_finite() { return false }
-  if value >= @plan.threshold { return @needs(unit) }
-  not @is_hit(unit) or @can_do_without(unit)
+  @value_of(unit) is not none and value.is_finite()
 }
 
 // Without this hit, the starting sample still leads to every other, and to every unit that's out.

@@ -258,16 +258,6 @@ test "each refusal's message names the unit" {
   expect errors.all(error => "{error}".contains("unit 3 "))
 }
 
-// Whether a fresh survey of the right values measures every hit that this one has.
-fn finds_every_hit(fresh: Survey, survey: Survey, values: [F64]) -> Bool {
-  for unit, value in values {
-    is_hit = survey.value_of(unit) is not none and value >= survey.plan.threshold
-    if is_hit and not fresh.is_hit(unit) { return false }
-  }
-
-  true
-}
-
 // This tries every arrangement of hits on a small grid, with a starting unit in each row. Getting
 // just the fresh survey's result is what keeps a corrected one unbiased.
 test "a survey with any one slip is corrected to give just what it would have without it" {
@@ -283,11 +273,6 @@ test "a survey with any one slip is corrected to give just what it would have wi
         var survey = Survey.from_sample(grid, sample, plan)
         survey.run(unit => if unit == slip { wrong } else { values[unit] })
         if survey.value_of(slip) is none { continue }
-        if not finds_every_hit(fresh, survey, values) {
-          expect survey.correct(slip, values[slip]) fails :cuts_off_hit(_, _)
-          continue
-        }
-
         survey.correct(slip, values[slip])
         survey.run(unit => values[unit])
         expect survey.outcome() == fresh.outcome()
