@@ -126,26 +126,15 @@ fn main() {
 }
 ```
 
-If the unit becomes a hit, its neighbors are needed, so a complete survey may be incomplete again. If it stops being a hit, neighbors that were only needed for its sake aren't requested. Those that were already measured keep their values, and don't count.
+A correction is refused only if the unit has no value (`:not_recorded`) or the new one isn't finite (`:not_finite`). That `CorrectionError` names the unit, and changes nothing.
 
-A refusal is a `CorrectionError` that names the unit, and it changes nothing. A hit that no starting unit leads to, through other hits, can't be counted without bias, so the last three keep that from happening.
+If the unit becomes a hit, its neighbors are needed, so a complete survey may be incomplete again. If it stops being a hit, other units may be *cut off*. A unit is cut off when it isn't a starting unit, and no chain of hits leads from the starting sample to one of its neighbors. If unit 3 above was really 0, correcting it would cut off units 2, 4 and 5, and give 0 ± 0.
 
-| Refusal | Why | What to do |
-|-|-|-|
-| `:not_recorded(unit)` | The unit has no value. | If it's out, `record` it. |
-| `:not_finite(unit)` | The new value isn't finite. | Give one that is. |
-| `:cuts_off_awaited(unit, awaited)` | The unit would stop being a hit, and it's the only way to a unit that's still out, which may be a hit. | Record that unit, and try again. |
-| `:cuts_off_hit(unit, hit)` | The unit would stop being a hit, and it's the only way to another hit. | If that one was mistyped too, correct it first. Otherwise start again, as below. |
-| `:is_cut_off(unit)` | The unit would become a hit, but an earlier correction left it with no hit beside it, and it isn't a starting unit. | Nothing, since it doesn't count. Correct it if a neighbor becomes a hit later. |
+- A unit that's cut off is in no cluster or figure, even if it's a hit, since counting it would bias the total. It isn't requested, causes no request, and never makes a result incomplete.
+- It keeps any value that it has, which you can still correct, and is still a hit if that meets the threshold. It stays charged to your budget if it was requested. If it's out, it stays awaited, and you can record it.
+- If a later value or correction leads to it again, it counts as any other unit does, and isn't requested a second time.
 
-Starting again from the same sample needs no value to be measured or typed twice. It gives the result that you'd have had without the slip, which leaves out the hits that were cut off. If unit 3 above was really 0:
-
-```stet
-var again = Survey.from_sample(Layout.line(10), survey.starting_sample, survey.plan)
-again.run(unit => if unit == 3 { 0.0 } else { survey.value_of(unit) else sheet[unit] })
-```
-
-The new survey doesn't know about requests that the old one spent on units that were cut off, so take those off its budget if they matter.
+So make your corrections in any order, and go on with the same survey. Once the values are right and it's complete, you get the clusters and figures that you'd have had with no slip.
 
 ## Time and memory
 - **Memory** depends on the units that a survey *needs*, which are the starting sample and every neighbor of a hit, and not on the size of the population. A complete survey requests all of those, and two million take about a second and 150 to 300 MB.

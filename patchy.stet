@@ -86,10 +86,13 @@ pub type Survey {
   pub readonly starting_sample: List<Unit>,
   pub readonly request_count: Size,
 
-  // Each unit that's needed or was measured, in the order that it's requested.
+  // Each unit that's needed or was requested, in the order that it's requested.
   statuses: Map<Unit, Status>,
 
-  // The hits, in an order that shows how the starting sample leads to each.
+  // The units that were requested, but that a correction has cut off from the starting sample.
+  cut_off: Set<Unit> = Set(),
+
+  // The hits that count, in an order that shows how the starting sample leads to each.
   trail: ProofOnly<List<Unit>> = proof_only([]),
 }
   claim @request_count <= @statuses.size <= @layout.unit_count
@@ -100,22 +103,21 @@ pub type Survey {
     @request_count <= budget and @starting_sample.size <= budget
   }
 
-  // The units that are needed are the starting sample and the neighbors of hits. Any other is left
-  // over from before a correction, and has a value below the threshold.
+  // The units that are needed are the starting sample and the neighbors of the hits that count. Any
+  // other was requested before a correction cut it off.
   claim every at, unit in @starting_sample { @statuses.position(unit) == at }
-  claim every hit: Unit {
-    every unit: Unit {
-      if @is_hit(hit) and @layout.borders(hit, unit) { @statuses.has(unit) }
-    }
+  claim every unit: Unit {
+    @needs(unit) == (@statuses.has(unit) and not @cut_off.has(unit))
   }
   claim every unit: Unit {
-    if @statuses.has(unit) {
-      @layout.has(unit) and (@needs(unit) or (@value_of(unit) is not none and not @is_hit(unit)))
-    }
+    if @statuses.has(unit) { @layout.has(unit) }
+  }
+  claim every unit: Unit {
+    if @cut_off.has(unit) { @was_requested(unit) }
   }
 
-  // Every hit leads back to a starting unit.
-  claim @is_trail(@trail) and every unit: Unit { @trail.has(unit) == @is_hit(unit) }
+  // Every hit that counts leads back to a starting unit.
+  claim @is_trail(@trail) and every unit: Unit { @trail.has(unit) == @is_counted_hit(unit) }
 
   // A request is never forgotten, and the survey keeps to the terms that it was given.
   claim every pub method {
@@ -230,7 +232,8 @@ pub fn Survey.request(edit self) -> Unit? {
   unit
 }
 
-// Records the value of a unit that was requested. If it's a hit, its neighbors are needed too.
+// Records the value of a unit that was requested. If it's a hit that isn't cut off, its neighbors
+// are needed too.
 pub fn Survey.record(edit self, unit: Unit, value: F64) fails RecordError {
   claim succeeds
     == ((old self).was_requested(unit) and (old self).value_of(unit) is none and value.is_finite())
@@ -249,12 +252,34 @@ pub fn Survey.record(edit self, unit: Unit, value: F64) fails RecordError {
   }
 
   if not value.is_finite() { fail :not_finite(unit) }
+  @set_value(unit, value)
+}
+
+// Gives a unit a value that cuts nothing off. If that makes it a hit that counts, its neighbors are
+// needed. Any of those that were cut off count again, and the hits among them lead on in turn.
+fn Survey.set_value(edit self, unit: Unit, value: F64) {
+  proved require @was_requested(unit)
+  proved require not @is_counted_hit(unit) or value >= @plan.threshold
+
+  was_hit = @is_hit(unit)
   @statuses[unit] = :measured(value)
-  if value >= @plan.threshold {
-    enqueue(edit @statuses, @layout.neighbors(unit))
-    @trail = proof_only(@trail + [unit])
+  if was_hit or not (value >= @plan.threshold) or @cut_off.has(unit) { return }
+
+  var hits: List<Unit> = [unit], explored = 0
+  while explored < hits.size {
+    neighbors = @layout.neighbors(hits[explored])
+    enqueue(edit @statuses, neighbors)
+    for neighbor in neighbors {
+      if not @cut_off.swap_remove(neighbor) { continue }
+      if @statuses.get(neighbor) is some(:measured(found)) and found >= @plan.threshold {
+        hits.push(neighbor)
+      }
+    }
+
+    explored += 1
   }
 
+  @trail = proof_only(@trail + hits)
   proof pigeonhole_in_range(@statuses.keys(), needed => needed, 0, @layout.unit_count)
 }
 
@@ -332,7 +357,7 @@ pub fn Survey.value_of(self, unit: Unit) -> F64? {
   if @statuses.get(unit) is some(:measured(value)) { value } else { none }
 }
 
-// Whether a unit has been measured, and met the threshold.
+// Whether a unit has been measured, and met the threshold. One that's cut off may still be a hit.
 pub fn Survey.is_hit(self, unit: Unit) -> Bool {
   @value_of(unit) is some(value) and value >= @plan.threshold
 }
@@ -378,7 +403,7 @@ pub fn Survey.outcome(self) -> Outcome fails Overflow {
 }
 
 fn Survey.unmeasured(self) -> List<Unit> {
-  @statuses.keys().filter(unit => @value_of(unit) is none)
+  @statuses.keys().filter(unit => @value_of(unit) is none and not @cut_off.has(unit))
 }
 
 fn Survey.is_starting_sample_measured(self) -> Bool {
@@ -415,7 +440,7 @@ fn Survey.clusters(self) -> List<Cluster> {
 
 // Returns `start` and the hits that are connected to it, and adds those to `counted`.
 fn Survey.patch_around(self, start: Unit, edit counted: Set<Unit>) -> List<Unit> {
-  proved require counted.has(start) and @is_hit(start)
+  proved require counted.has(start) and @is_counted_hit(start)
 
   claim @are_new_hits(result, start, old counted, counted)
   claim result.first() == start and @is_connected(result)
@@ -448,8 +473,14 @@ fn Survey.patch_around(self, start: Unit, edit counted: Set<Unit>) -> List<Unit>
 
 // The claims above are written in terms of these definitions.
 
+// `needs_all_but_the_cut_off` shows that this is true of just the units that aren't cut off.
 pub spec fn Survey.needs(self, unit: Unit) -> Bool {
-  @starting_sample.has(unit) or any hit: Unit { @is_hit(hit) and @layout.borders(hit, unit) }
+  @starting_sample.has(unit)
+    or any hit: Unit { @is_counted_hit(hit) and @layout.borders(hit, unit) }
+}
+
+pub spec fn Survey.is_counted_hit(self, unit: Unit) -> Bool {
+  @is_hit(unit) and not @cut_off.has(unit)
 }
 
 pub spec fn Survey.was_requested(self, unit: Unit) -> Bool {
@@ -474,11 +505,12 @@ pub spec fn can_start(layout: Layout, sample_size: Int, plan: Plan) -> Bool {
     and not plan.threshold.is_nan()
 }
 
-// Every hit and every starting unit is in just one cluster, and no other unit is in any.
+// Every hit that counts and every starting unit is in just one cluster, and no other unit is in
+// any.
 pub spec fn Survey.are_the_clusters(self, clusters: [Cluster]) -> Bool {
   @may_count(clusters)
     and (every unit: Unit {
-      if @is_hit(unit) or @starting_sample.has(unit) { is_counted(clusters, unit) }
+      if @is_counted_hit(unit) or @starting_sample.has(unit) { is_counted(clusters, unit) }
     })
     and every cluster in clusters { @is_whole(cluster.units) and @has_its_total(cluster) }
 }
@@ -518,11 +550,11 @@ pub spec fn Survey.has_its_total(self, cluster: Cluster) -> Bool {
     )
 }
 
-// Only hits and starting units count toward an estimate, and none counts twice.
+// An estimate has only starting units and hits that aren't cut off, and has none twice.
 pub spec fn Survey.may_count(self, clusters: [Cluster]) -> Bool {
   every at, cluster in clusters {
     has_no_repeats(cluster.units) and every unit in cluster.units {
-      (@is_hit(unit) or @starting_sample.has(unit))
+      (@is_counted_hit(unit) or @starting_sample.has(unit))
         and every earlier in 0..at { not clusters[earlier].units.has(unit) }
     }
   }

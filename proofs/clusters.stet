@@ -2,7 +2,8 @@
 
 part of patchy
 
-// The patch's units are different hits, which took what's counted from `before` to `after`.
+// The patch's units are different hits that count, which took what's counted from `before` to
+// `after`.
 spec fn Survey.are_new_hits(
   self,
   patch: [Unit],
@@ -11,7 +12,9 @@ spec fn Survey.are_new_hits(
   after: Set<Unit>,
 ) -> Bool {
   has_no_repeats(patch)
-    and (every unit in patch { @is_hit(unit) and (unit == start or not before.has(unit)) })
+    and (every unit in patch {
+      @is_counted_hit(unit) and (unit == start or not before.has(unit))
+    })
     and every unit: Unit { after.has(unit) == (before.has(unit) or patch.has(unit)) }
 }
 
@@ -34,8 +37,8 @@ spec fn Survey.has_whole_patches(self, counted: Set<Unit>) -> Bool {
   }
 }
 
-// Counting the whole patches of the starting sample counts every hit. That's by induction on the
-// trail, since a hit is either a starting unit or borders a hit that's ahead of it.
+// Counting the whole patches of the starting sample counts every hit of the trail. That's by
+// induction, since each is either a starting unit or borders a hit that's ahead of it.
 proof fn Survey.has_hits_of_trail(self, counted: Set<Unit>, place: Int) {
   require place <= @trail.size
   require @has_whole_patches(counted), every unit in @starting_sample { counted.has(unit) }

@@ -24,6 +24,17 @@ fn check_vast_patch() {
   }
 }
 
+// One correction cuts off a patch of two million units, and the next leads back to all of it.
+fn check_vast_cut() {
+  layout = Layout.line(2_000_002)
+  var survey = Survey.from_sample(layout, [0, 2_000_001], Plan { threshold: 1.0 })
+  survey.run(unit => if unit < 2_000_000 { 1.0 } else { 0.0 })
+  for value in [0.0, 1.0] {
+    correct("a vast patch behind one hit", edit survey, 0, value)
+    expect_total(survey, 2e6 * value)
+  }
+}
+
 // A false hit has queued 5 million neighbors, and the budget has only let 8 of them be measured.
 fn check_long_reach() {
   layout = Layout.line(100_000_000, reach: 5_000_000)
@@ -46,6 +57,7 @@ fn check_large_sample() {
 
 fn main() {
   check_vast_patch()
+  check_vast_cut()
   check_long_reach()
   check_large_sample()
 }

@@ -211,50 +211,18 @@ test "a unit that's cut off stays charged to the budget, and its neighbors aren'
   expect survey.request() is none
 }
 
-test "a correction is refused if it would cut a hit off from the starting sample" {
+test "two slips in a row are corrected in either order, and put back in either order" {
   var survey = start_from([0, 3, 7])
-  _ = go_on(edit survey, [(3, 6.0), (4, 4.0)])
-  expect survey.correct(3, 0.0) fails :cuts_off_hit(3, 4)
-  expect survey.value_of(3) == 6.0 and result_of(survey) == "18.7500 ± 12.8087"
-
-  // If both were slips, they can be corrected from the outside in, and put back from the inside.
-  survey.correct(4, 0.0)
-  survey.correct(3, 0.0)
-  expect survey.correct(4, 4.0) fails :is_cut_off(4)
+  sheet: Sheet = [(3, 6.0), (4, 4.0)]
+  _ = go_on(edit survey, sheet)
+  for unit in each([3, 4], [4, 3]) { survey.correct(unit, 0.0) }
   expect survey.value_of(4) == 0.0 and result_of(survey) == "0.0000 ± 0.0000"
-  survey.correct(3, 6.0)
-  survey.correct(4, 4.0)
+  for unit in each([3, 4], [4, 3]) { survey.correct(unit, value_in(sheet, unit)) }
   expect result_of(survey) == "18.7500 ± 12.8087" and survey.request_count == 6
 }
 
-test "after such a refusal, starting again from the same sample measures nothing twice" {
-  var survey = start_from([0, 3, 7])
-  _ = go_on(edit survey, [(3, 6.0), (4, 4.0), (7, 0.5)])
-  var again = Survey.from_sample(ten, survey.starting_sample, survey.plan)
-  again.run(unit => if unit == 3 { 0.0 } else { survey.value_of(unit) else panic("it's known") })
-  expect result_of(again) == "1.6667 ± 1.3944"
-}
-
-test "a correction that would cut off a unit that's out has to wait for its value" {
-  var survey = start_from([0, 3], budget: 3)
-  _ = survey.request()
-  _ = survey.request()
-  survey.record(3, 6.0)
-  expect survey.request() == 2
-  expect survey.correct(3, 0.0) fails :cuts_off_awaited(3, 2)
-  survey.record(2, 0.0)
-  survey.correct(3, 0.0)
-  expect result_of(survey) == "needs [0], with nothing so far"
-}
-
 test "each refusal's message names the unit" {
-  errors: List<CorrectionError> = [
-    :not_recorded(3),
-    :not_finite(3),
-    :is_cut_off(3),
-    :cuts_off_hit(3, 4),
-    :cuts_off_awaited(3, 4),
-  ]
+  errors: List<CorrectionError> = [:not_recorded(3), :not_finite(3)]
   expect errors.all(error => "{error}".contains("unit 3 "))
 }
 

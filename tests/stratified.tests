@@ -111,7 +111,6 @@ test "a correction is refused for the same reasons as without strata" {
   expect survey.correct(3, 1.0) fails :not_recorded(3)
   survey.run(unit => across[unit])
   expect survey.correct(3, F64.nan()) fails :not_finite(3)
-  expect survey.correct(3, 0.0) fails :cuts_off_hit(3, 4)
   expect figures_of(finish(survey, [])) == across_figures
 }
 
