@@ -1,7 +1,7 @@
 # Notes
 
 ## Open questions about the spec
-None.
+- **Should a large layout from pairs or lists, or large strata, be allowed in a `const`?** Every program that builds is meant to go on building, and no survey is meant to pay for all of a layout or strata. Those clash, since Stet can only share a value by a `Frozen`, and a constant can't hold one. So a layout of up to 20,000 pairs, or strata of up to 10,000 ranges, is copied for each survey, in at most 15 µs, and can be a constant. A larger one is shared, and a program that had it in a constant has to make it at run time. Raising those limits would allow larger constants, and make each survey of that size copy more.
 
 ## Rules that must always hold
 These hold with or without strata, and whatever I correct. A unit is *cut off* when it isn't a starting unit, and no chain of hits leads from the starting sample to one of its neighbors.
@@ -27,6 +27,7 @@ These hold with or without strata, and whatever I correct. A unit is *cut off* w
 20. A correction is refused just when the unit has no recorded value, or the value isn't finite.
 21. A unit that's cut off is in no cluster or figure, and causes no request. It keeps any value, is still a hit if that meets the threshold, and stays charged to my budget if it was requested. If it's out, it stays awaited and I can record it. If something leads to it again, it counts as any other unit does.
 22. Once my values are right and the survey is complete, its clusters and figures are those of a survey with the same start and no slip, whatever I corrected and in whatever order.
+23. However a layout or strata were made, a survey doesn't pay again in time or memory for all of their units, pairs or ranges, beyond the small copy above.
 
 ## Other rules
 - A unit that's listed as its own neighbor, or a neighbor that's listed twice, is accepted and changes nothing.

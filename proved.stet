@@ -102,17 +102,16 @@ pub fn draw_stratified_with_any_numbers(
   StratifiedSurvey.draw(layout, strata, sizes, plan, _ => dice.roll())
 }
 
-// A survey takes its layout and strata, so a caller who goes on using them gives it copies. Those
-// cost the same whatever the numbers of units, pairs and ranges.
+// A survey takes its layout and strata, so a caller who goes on using them gives it copies. Their
+// cost has a limit that doesn't depend on the numbers of units, pairs and ranges.
 pub fn copy_layout(layout: Layout) -> Layout {
-  claim never allocates
-  claim cost.steps() <= 100
+  claim cost.steps() <= 50_000
 
   layout
 }
 
 pub fn copy_strata(strata: Strata) -> Strata {
-  claim cost.steps() <= 100 + strata.sizes.size
+  claim cost.steps() <= 25_000 * (strata.sizes.size + 1)
 
   strata
 }

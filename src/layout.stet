@@ -10,9 +10,22 @@ pub type Unit = Int
 pub type Contact = sides | sides_or_corners
 
 // Lines and grids work out their neighbors when asked, so their size costs no memory.
-type Shape = line(reach: Size) | grid(Grid) | linked(Map<Unit, Set<Unit>>)
+//
+// Each survey gets a copy of its layout, so links are frozen, and the copies share them. But a
+// user's constant can't hold a Frozen, so links that are few enough to copy are packed instead.
+type Shape = line(reach: Size) | grid(Grid) | linked(Frozen<Map<Unit, Set<Unit>>>) | packed(Packed)
 
 type Grid { columns: Size, rows: Size, contact: Contact }
+
+// A pair is two links. This many are enough for a grid of 100 by 100, and take about 15 us to copy.
+const most_packed_links = 40_000
+
+// Each link is a unit and one of its neighbors. One list is far quicker to copy than many sets.
+type Packed { links: List<(Unit, Unit)> }
+  claim @links.size <= most_packed_links
+  claim every j in 0..@links.size {
+    every i in 0..j { @links[i].0 <= @links[j].0 }
+  }
 
 pub type Layout { pub readonly unit_count: Size, shape: Shape }
   claim if @shape is :grid(grid) { @unit_count == grid.columns * grid.rows }
@@ -95,7 +108,44 @@ pub fn Layout.from_pairs(unit_count: Size, pairs: [(Unit, Unit)]) -> Layout fail
     links.get_or_insert(b, Set()).add(a)
   }
 
-  Layout { unit_count, shape: :linked(links) }
+  if Packed.of(links) is some(packed) { return Layout { unit_count, shape: :packed(packed) } }
+  Layout { unit_count, shape: :linked(Frozen.of(links)) }
+}
+
+// Returns none if there are too many links.
+fn Packed.of(by_unit: Map<Unit, Set<Unit>>) -> Packed? {
+  claim if result is some(packed) {
+    every unit: Unit {
+      every other: Unit {
+        packed.links.has((unit, other)) == (by_unit.get(unit) is some(others) and others.has(other))
+      }
+    }
+  }
+
+  var links = List<(Unit, Unit)>()
+  for unit, others in by_unit {
+    invariant links.size <= most_packed_links
+    invariant every a: Unit {
+      every b: Unit {
+        links.has((a, b)) == (not _rest.has(a) and by_unit.get(a) is some(own) and own.has(b))
+      }
+    }
+
+    if links.size + others.size > most_packed_links { return none }
+    links.append(others.map(other => (unit, other)))
+  }
+
+  // The sort is stable, so a unit's neighbors are requested in the same order either way.
+  links.sort_by_int(link => link.0)
+  Packed { links }
+}
+
+fn Packed.neighbors(self, unit: Unit) -> List<Unit> {
+  claim every other: Unit { result.has(other) == @links.has((unit, other)) }
+
+  first = @links.partition_point(link => link.0 < unit)
+  end = @links.partition_point(link => link.0 <= unit)
+  @links[first..end].map(link => link.1)
 }
 
 // Any layout, from a list of neighbors for each unit. A neighbor that doesn't list the unit back is
@@ -156,6 +206,7 @@ pub fn Layout.neighbors(self, unit: Unit) -> List<Unit> {
     }
     :grid(grid) => grid.neighbors(unit)
     :linked(links) => if links.get(unit) is some(others) { others.keys() } else { [] }
+    :packed(packed) => packed.neighbors(unit)
   }
 }
 
@@ -192,6 +243,7 @@ pub spec fn Layout.borders(self, unit: Unit, other: Unit) -> Bool {
     :line(reach) => 0 <= other < @unit_count and 1 <= (other - unit).abs() <= reach
     :grid(grid) => grid.borders(unit, other)
     :linked(links) => links.get(unit) is some(others) and others.has(other)
+    :packed(packed) => packed.links.has((unit, other))
   }
 }
 

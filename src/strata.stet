@@ -13,18 +13,41 @@ type Span { first: Unit, end: Size, stratum: Stratum }
 // A span, and how many of its stratum's units come before it.
 type Run { span: Span, rank: Size }
 
-// Units are kept as runs, so the size of a range costs no time or memory.
 pub type Strata {
   pub readonly unit_count: Size,
   pub readonly sizes: List<Size>,  // How many units each stratum has.
-  runs: List<Run>,                 // These are in the order of their units.
+  index: HeldIndex,
+}
+  claim @unit_count == @index.get().unit_count and @sizes == @index.get().sizes
+  claim if @index is :copied(index) { index.runs.size <= most_runs_to_copy }
+
+// Each survey gets a copy of its strata, so the index is frozen, and the copies share it. But a
+// user's constant can't hold a Frozen, so an index that's small enough to copy is left as it is.
+type HeldIndex = shared(Frozen<Index>) | copied(Index)
+
+fn HeldIndex.get(self) -> read Index {
+  match self {
+    :shared(index) => index.value
+    :copied(index) => index
+  }
+}
+
+// This many are enough for any map of 100 by 100, and take about 15 us to copy.
+const most_runs_to_copy = 10_000
+
+// Units are kept as runs, so the size of a range costs no time or memory.
+type Index {
+  unit_count: Size,
+  sizes: List<Size>,
+  runs: List<Run>,  // These are in the order of their units.
   runs_by_stratum: List<List<Run>>,
 }
   claim @runs_by_stratum.size == @sizes.size and @sizes.sum() == @unit_count
   claim are_end_to_end(@runs, @unit_count)
   claim every run in @runs { 0 <= run.span.stratum < @sizes.size }
   claim every stratum, own in @runs_by_stratum {
-    are_ranked(own, @sizes[stratum])
+    own.size <= @runs.size
+      and are_ranked(own, @sizes[stratum])
       and every run in own { run.span.stratum == stratum and @runs.has(run) }
   }
   claim every stratum, size in @sizes { size == count_in(@runs, @unit_count, stratum) }
@@ -68,18 +91,18 @@ pub fn Strata.from_list(layout: Layout, count: Size, by_unit: [Stratum]) -> Stra
 
   check_unit_count(layout, by_unit.size)
 
-  var strata = Strata.empty(count)
+  var index = Index.empty(count)
   for unit, stratum in by_unit {
-    invariant strata.sizes.size == count and strata.unit_count <= unit
+    invariant index.sizes.size == count and index.unit_count <= unit
     invariant every earlier in 0..unit { 0 <= by_unit[earlier] < count }
-    invariant every done in 0..strata.unit_count { strata.holds(by_unit[done], done) }
-    invariant every open in strata.unit_count..unit { by_unit.get(unit) == by_unit[open] }
+    invariant every done in 0..index.unit_count { index.holds(by_unit[done], done) }
+    invariant every open in index.unit_count..unit { by_unit.get(unit) == by_unit[open] }
 
     if not (0 <= stratum < count) { fail :in_no_stratum(unit) }
-    if by_unit.get(unit + 1) != stratum { strata.extend_to(unit + 1, stratum) }
+    if by_unit.get(unit + 1) != stratum { index.extend_to(unit + 1, stratum) }
   }
 
-  strata
+  Strata.of(index)
 }
 
 // Takes each stratum's ranges, in any order. A range is its first and its last unit.
@@ -114,19 +137,19 @@ pub fn Strata.from_ranges(layout: Layout, ranges: [List<(Unit, Unit)>]) -> Strat
   var spans = spans_of(layout, ranges)
   spans.sort_by_int(span => span.first)
 
-  var strata = Strata.empty(ranges.size)
+  var index = Index.empty(ranges.size)
   for at, span in spans {
     invariant every unit: Unit {
-      times_in(spans[..at], unit) == if 0 <= unit < strata.unit_count { 1 } else { 0 }
+      times_in(spans[..at], unit) == if 0 <= unit < index.unit_count { 1 } else { 0 }
     }
 
-    if span.first > strata.unit_count { fail :in_no_stratum(strata.unit_count) }
-    if span.first < strata.unit_count { fail :covered_twice(span.first) }
-    strata.extend_to(span.end, span.stratum)
+    if span.first > index.unit_count { fail :in_no_stratum(index.unit_count) }
+    if span.first < index.unit_count { fail :covered_twice(span.first) }
+    index.extend_to(span.end, span.stratum)
   }
 
-  check_unit_count(layout, strata.unit_count)
-  strata
+  check_unit_count(layout, index.unit_count)
+  Strata.of(index)
 }
 
 // Makes a span of each range that has any units.
@@ -169,13 +192,25 @@ pub fn check_unit_count(layout: Layout, covered: Size) fails StrataError {
   if covered > layout.unit_count { fail :not_in_layout(layout.unit_count) }
 }
 
-fn Strata.empty(count: Size) -> Strata {
+fn Strata.of(take index: Index) -> Strata {
+  Strata {
+    unit_count: index.unit_count,
+    sizes: index.sizes,
+    index: if index.runs.size > most_runs_to_copy {
+      :shared(Frozen.of(index))
+    } else {
+      :copied(index)
+    },
+  }
+}
+
+fn Index.empty(count: Size) -> Index {
   sizes = List.filled(count, Size(0))
-  Strata { unit_count: 0, sizes, runs: [], runs_by_stratum: List.filled(count, List<Run>()) }
+  Index { unit_count: 0, sizes, runs: [], runs_by_stratum: List.filled(count, List<Run>()) }
 }
 
 // Puts the next units, up to but not including `end`, in a stratum.
-fn Strata.extend_to(edit self, end: Size, stratum: Stratum) {
+fn Index.extend_to(edit self, end: Size, stratum: Stratum) {
   proved require end > @unit_count and 0 <= stratum < @sizes.size
 
   claim @unit_count == end and @sizes.size == old @sizes.size
@@ -200,7 +235,8 @@ pub fn Strata.stratum_of(self, unit: Unit) -> Stratum {
   claim 0 <= result < @sizes.size
   claim every stratum: Stratum { @holds(stratum, unit) == (stratum == result) }
 
-  @runs[@runs.partition_point(run => run.span.end <= unit)].span.stratum
+  runs = @index.get().runs
+  runs[runs.partition_point(run => run.span.end <= unit)].span.stratum
 }
 
 // Counts through a stratum's units from 0, in the order of their numbers.
@@ -210,9 +246,10 @@ pub fn Strata.unit_at(self, stratum: Stratum, rank: Int) -> Unit {
   claim 0 <= result < @unit_count and @holds(stratum, result)
   claim @count_below(result, stratum) == rank
 
-  own = @runs_by_stratum[stratum]
+  index = @index.get()
+  own = index.runs_by_stratum[stratum]
   run = own[own.partition_point(run => run.rank <= rank) - 1]
-  proof count_over(@runs, stratum, run.span.first, run.span.first + (rank - run.rank), true)
+  proof count_over(index.runs, stratum, run.span.first, run.span.first + (rank - run.rank), true)
   run.span.first + (rank - run.rank)
 }
 
@@ -220,13 +257,15 @@ pub fn Strata.unit_at(self, stratum: Stratum, rank: Int) -> Unit {
 
 // Whether a unit is in a stratum.
 pub spec fn Strata.holds(self, stratum: Stratum, unit: Unit) -> Bool {
-  runs_hold(@runs, stratum, unit)
+  @index.get().holds(stratum, unit)
 }
 
 // How many of a stratum's units have numbers below `end`.
 pub spec fn Strata.count_below(self, end: Int, stratum: Stratum) -> Int {
-  count_in(@runs, end, stratum)
+  count_in(@index.get().runs, end, stratum)
 }
+
+spec fn Index.holds(self, stratum: Stratum, unit: Unit) -> Bool { runs_hold(@runs, stratum, unit) }
 
 spec fn times_covered(ranges: [List<(Unit, Unit)>], unit: Unit) -> Int {
   ranges.sum(own => times_listed(own, unit))
