@@ -1,6 +1,6 @@
 // Keeps 8 units out at once through a draw of 200,000, and asks what's awaited at each step. That
 // shouldn't get slower as the survey grows.
-import patchy { Layout, Plan, Survey, Unit }
+import patchy { Layout, Plan, Strata, StratifiedSurvey, Survey, Unit }
 import random
 
 const layout = Layout.line(10_000_000)
@@ -9,7 +9,31 @@ const plan = Plan { threshold: 1.0 }
 // A survey takes well under a second. This leaves room for a slow or busy machine.
 const time_limit = 10s
 
-fn check(name: Str, edit survey: Survey) {
+type AnySurvey = plain(Survey) | stratified(StratifiedSurvey)
+
+fn AnySurvey.awaited(self) -> List<Unit> {
+  match self {
+    :plain(survey) => survey.awaited()
+    :stratified(survey) => survey.awaited()
+  }
+}
+
+fn AnySurvey.request(edit self) -> Unit? {
+  match edit self {
+    :plain(survey) => survey.request()
+    :stratified(survey) => survey.request()
+  }
+}
+
+fn AnySurvey.record(edit self, unit: Unit, value: F64) {
+  match edit self {
+    :plain(survey) => survey.record(unit, value)
+    :stratified(survey) => survey.record(unit, value)
+  }
+}
+
+// Records the oldest unit that's out, apart from the first `held`, which are left until the end.
+fn check(name: Str, take survey: AnySurvey, held: Size) {
   began = Clock.monotonic()
   var out = List<Unit>(), recorded = 0
   loop {
@@ -20,7 +44,7 @@ fn check(name: Str, edit survey: Survey) {
     } else if out.is_empty() {
       break
     } else {
-      survey.record(out.remove(0), 0.0)
+      survey.record(out.remove(if out.size > held { held } else { 0 }), 0.0)
       recorded += 1
     }
   }
@@ -31,6 +55,11 @@ fn check(name: Str, edit survey: Survey) {
 
 fn main() {
   var rng = random.new(1)
-  var survey = Survey.draw(layout, 200_000, plan, n => rng.below(n))
-  check("without strata", edit survey)
+  halves = Strata.from_ranges(layout, [[(0, 4_999_999)], [(5_000_000, 9_999_999)]])
+  for held in 0..2 {
+    plain = Survey.draw(layout, 200_000, plan, n => rng.below(n))
+    check("without strata, holding {held}", :plain(plain), held)
+    stratified = StratifiedSurvey.draw(layout, halves, [100_000; 2], plan, n => rng.below(n))
+    check("with strata, holding {held}", :stratified(stratified), held)
+  }
 }
