@@ -28,6 +28,7 @@ These hold with or without strata, and whatever I correct. A unit is *cut off* w
 21. A unit that's cut off is in no cluster or figure, and causes no request. It keeps any value, is still a hit if that meets the threshold, and stays charged to my budget if it was requested. If it's out, it stays awaited and I can record it. If something leads to it again, it counts as any other unit does.
 22. Once my values are right and the survey is complete, its clusters and figures are those of a survey with the same start and no slip, whatever I corrected and in whatever order.
 23. However a layout or strata were made, a survey doesn't pay again in time or memory for all of their units, pairs or ranges, beyond the small copy above.
+24. The list of what's awaited is in the order of the requests, and its time depends only on how many units are out.
 
 ## Other rules
 - A unit that's listed as its own neighbor, or a neighbor that's listed twice, is accepted and changes nothing.

@@ -45,7 +45,7 @@ Units are numbered from 0, and a value is any finite F64.
 | `survey.run(measure)` | Calls `measure` on each unit that's needed, the starting sample first. If that fails, so does `run`, and the unit is awaited until you `record` it. |
 | `survey.request()`, `survey.record(unit, value)` | Do the same a step at a time. Several units can be out at once, and come back in any order. |
 | `survey.correct(unit, value)` | Replaces a value that was mistyped. Recording a unit twice is refused. |
-| `survey.awaited()`, `value_of(unit)`, `is_hit(unit)` | Say what's still out, and what came back. |
+| `survey.awaited()`, `value_of(unit)`, `is_hit(unit)` | Say what's still out, in the order of the requests, and what came back. |
 | `survey.raise_budget_to(budget)` | Lets a survey that ran out go on. |
 | `survey.outcome()` | Gives `:complete` with the `total`, `standard_error` and `clusters`, or `:incomplete` with the `unmeasured` units and a `provisional` estimate. If a figure overflows an F64, a complete result fails, and an incomplete one has no provisional estimate. |
 
@@ -141,6 +141,7 @@ So make your corrections in any order, and go on with the same survey. Once the 
 - **A budget limits the measuring, and not the memory,** since an incomplete result lists every unit that's needed. On a line with a `reach` of 5 million, one hit needs up to 10 million units, and takes about 550 MB even with a budget of 10.
 - **Time** grows with the number of hits times the neighbors that each has. 10,000 hits with a `reach` of 10,000 take 1 to 2 s, and 40,000 with a `reach` of 40,000 take about 25 s. For a long reach, group the records into blocks, and make each block a unit.
 - **A correction** that stops a unit from being a hit follows every patch again, which takes about 0.4 s for two million units. One that makes a hit looks through the starting sample and the unit's neighbors, and any other is one lookup.
+- **`awaited()`** takes time only for the units that are out, so you can call it at every step.
 - **Surveys share a large layout or strata,** so make those once. 5000 surveys of 500 units take about 0.25 s on a layout of two million pairs, and about a second with strata of a million ranges. A layout of up to 20,000 pairs, or strata of up to 10,000 ranges, is copied instead, which takes at most 15 µs and 640 KB. In a list, each stretch of units in one stratum is a range. Only those that are copied, and lines and grids of any size, can be kept in a `const`.
 - **Strata** cost time and memory for each range, whatever its size. 10,000 strata with 200,000 starting units and a patch across every boundary take about 0.3 s. Time grows as the square of the number of differently shaped clusters that reach into any one stratum, where a shape is the number of units in each stratum. 20,000 take about 2.5 s, as when one stratum lies between 10,000 others and a patch crosses each boundary.
 

@@ -90,6 +90,9 @@ pub type Survey {
   // Each unit that's needed or was requested, in the order that it's requested.
   statuses: Map<Unit, Status>,
 
+  // The units that are awaited, each with the number of requests that came before its own.
+  out: Map<Unit, Size> = Map(),
+
   // The units that were requested, but that a correction has cut off from the starting sample.
   cut_off: Set<Unit> = Set(),
 
@@ -100,6 +103,7 @@ pub type Survey {
   claim every at in 0..@statuses.size {
     (@statuses.value_at(at) is :queued) == (at >= @request_count)
   }
+  claim every unit: Unit { @out.has(unit) == @is_awaited(unit) }
   claim if @plan.budget is some(budget) {
     @request_count <= budget and @starting_sample.size <= budget
   }
@@ -229,6 +233,7 @@ pub fn Survey.request(edit self) -> Unit? {
   if @request_count == @statuses.size or @plan.budget == @request_count { return none }
   unit = @statuses.key_at(@request_count)
   @statuses[unit] = :awaited
+  @out[unit] = @request_count
   @request_count += 1
   unit
 }
@@ -264,6 +269,7 @@ fn Survey.set_value(edit self, unit: Unit, value: F64) {
 
   was_hit = @is_hit(unit)
   @statuses[unit] = :measured(value)
+  @out.swap_remove(unit)
   if was_hit or not (value >= @plan.threshold) or @cut_off.has(unit) { return }
 
   var hits: List<Unit> = [unit], explored = 0
@@ -347,12 +353,14 @@ pub fn Survey.raise_budget_to(edit self, budget: Size?) {
   @plan.budget = if budget is some(wanted) { max(current, wanted) } else { none }
 }
 
-// The units that have been requested and have no value yet.
+// The units that have been requested and have no value yet, in the order of their requests.
 pub fn Survey.awaited(self) -> List<Unit> {
   claim has_no_repeats(result) and every unit: Unit { result.has(unit) == @is_awaited(unit) }
   claim cost.steps() <= 1000 * (result.size + 1)
 
-  @statuses.keys().filter(unit => @statuses.get(unit) is some(:awaited))
+  var entries = @out.entry_list()
+  entries.sort_by_int(entry => entry.value)
+  entries.map(entry => entry.key)
 }
 
 pub fn Survey.value_of(self, unit: Unit) -> F64? {
