@@ -261,55 +261,140 @@ pub fn Survey.record(edit self, unit: Unit, value: F64) fails RecordError {
   @set_value(unit, value)
 }
 
-// Gives a unit a value that cuts nothing off. If that makes it a hit that counts, its neighbors are
-// needed. Any of those that were cut off count again, and the hits among them lead on in turn.
+// Gives a unit a value that cuts nothing off, and follows it if that makes it a hit that counts.
 fn Survey.set_value(edit self, unit: Unit, value: F64) {
   proved require @was_requested(unit)
   proved require not @is_counted_hit(unit) or value >= @plan.threshold
 
+  claim identical(@value_of(unit), some(value))
+  claim every other: Unit { @was_requested(other) == (old self).was_requested(other) }
+  claim every other: Unit {
+    other == unit or identical(@value_of(other), (old self).value_of(other))
+  }
+
+  spec before = self
   was_hit = @is_hit(unit)
   @statuses[unit] = :measured(value)
   @out.swap_remove(unit)
   if was_hit or not (value >= @plan.threshold) or @cut_off.has(unit) { return }
 
-  var hits: List<Unit> = [unit], explored = 0
-  while explored < hits.size {
-    neighbors = @layout.neighbors(hits[explored])
-    enqueue(edit @statuses, neighbors)
-    for neighbor in neighbors {
-      if not @cut_off.swap_remove(neighbor) { continue }
-      if @statuses.get(neighbor) is some(:measured(found)) and found >= @plan.threshold {
-        hits.push(neighbor)
-      }
-    }
-
-    explored += 1
-  }
-
+  hits = follow(unit, @layout, @plan.threshold, edit @statuses, edit @cut_off)
+  proof before.trail_grows(hits)
   @trail = proof_only(@trail + hits)
   proof pigeonhole_in_range(@statuses.keys(), needed => needed, 0, @layout.unit_count)
 }
 
-// Queues the units that are new, behind those that are already known.
-fn enqueue(edit statuses: Map<Unit, Status>, units: [Unit]) {
-  claim statuses.size >= old statuses.size
-  claim every at in 0..old statuses.size { statuses.key_at(at) == (old statuses).key_at(at) }
-  claim every at in 0..statuses.size {
-    identical(
-      statuses.value_at(at),
-      if at < old statuses.size { (old statuses).value_at(at) } else { :queued },
-    )
+// Queues a hit's new neighbors. Any that were cut off count again, and the hits among those are
+// followed in turn. Returns the hits that it followed.
+fn follow(
+  hit: Unit,
+  layout: Layout,
+  threshold: F64,
+  edit statuses: Map<Unit, Status>,
+  edit cut_off: Set<Unit>,
+) -> List<Unit> {
+  proved require layout.has(hit)
+
+  claim result.first() == hit and is_connected(layout, result)
+  claim every unit in result { layout.has(unit) }
+  claim only_queues(old statuses, statuses)
+  claim every unit: Unit {
+    statuses.has(unit) == ((old statuses).has(unit) or is_beside(layout, unit, result))
   }
 
   claim every unit: Unit {
-    identical(
-      statuses.get(unit),
-      if units.has(unit) and not (old statuses).has(unit) {
-        some(Status.queued)
-      } else {
-        (old statuses).get(unit)
-      },
-    )
+    cut_off.has(unit) == ((old cut_off).has(unit) and not is_beside(layout, unit, result))
+  }
+
+  claim every unit: Unit {
+    result.has(unit)
+      == (unit == hit
+        or ((old cut_off).has(unit)
+          and not cut_off.has(unit)
+          and meets(old statuses, unit, threshold)))
+  }
+
+  claim terminates
+  claim never panics
+
+  var hits: List<Unit> = [hit], explored = 0
+  while explored < hits.size {
+    decreases cut_off.size + hits.size - explored
+    invariant explored <= hits.size and hits.first() == hit and is_connected(layout, hits)
+    invariant every unit in hits { layout.has(unit) }
+    invariant only_queues(old statuses, statuses)
+    invariant every unit: Unit {
+      statuses.has(unit) == ((old statuses).has(unit) or is_beside(layout, unit, hits[..explored]))
+    }
+
+    invariant every unit: Unit {
+      cut_off.has(unit)
+        == ((old cut_off).has(unit) and not is_beside(layout, unit, hits[..explored]))
+    }
+
+    invariant every unit: Unit {
+      hits.has(unit)
+        == (unit == hit
+          or ((old cut_off).has(unit)
+            and not cut_off.has(unit)
+            and meets(old statuses, unit, threshold)))
+    }
+
+    neighbors = layout.neighbors(hits[explored])
+    enqueue(edit statuses, neighbors)
+    hits.append(take_back(edit cut_off, neighbors, statuses, threshold))
+    explored += 1
+  }
+
+  hits
+}
+
+// Takes these units out of those that are cut off, and returns any hits that it took.
+fn take_back(
+  edit cut_off: Set<Unit>,
+  units: [Unit],
+  statuses: Map<Unit, Status>,
+  threshold: F64,
+) -> List<Unit> {
+  claim cut_off.size + result.size <= old cut_off.size
+  claim every unit: Unit {
+    cut_off.has(unit) == ((old cut_off).has(unit) and not units.has(unit))
+  }
+
+  claim every unit: Unit {
+    result.has(unit)
+      == ((old cut_off).has(unit) and units.has(unit) and meets(statuses, unit, threshold))
+  }
+
+  var hits = List<Unit>()
+  for at, unit in units {
+    invariant cut_off.size + hits.size <= old cut_off.size
+    invariant every other: Unit {
+      cut_off.has(other) == ((old cut_off).has(other) and not units[..at].has(other))
+    }
+
+    invariant every other: Unit {
+      hits.has(other)
+        == ((old cut_off).has(other)
+          and units[..at].has(other)
+          and meets(statuses, other, threshold))
+    }
+
+    if cut_off.swap_remove(unit) and meets(statuses, unit, threshold) { hits.push(unit) }
+  }
+
+  hits
+}
+
+fn meets(statuses: Map<Unit, Status>, unit: Unit, threshold: F64) -> Bool {
+  statuses.get(unit) is some(:measured(value)) and value >= threshold
+}
+
+// Queues the units that are new, behind those that are already known.
+fn enqueue(edit statuses: Map<Unit, Status>, units: [Unit]) {
+  claim only_queues(old statuses, statuses)
+  claim every unit: Unit {
+    statuses.has(unit) == ((old statuses).has(unit) or units.has(unit))
   }
 
   for unit in units {
@@ -439,6 +524,12 @@ fn Survey.clusters(self) -> List<Cluster> {
 
     if not counted.add(start) { continue }
     units: List<Unit> = if @is_hit(start) { @patch_around(start, edit counted) } else { [start] }
+    prove if @is_hit(start) {
+      every unit in units { @is_counted_hit(unit) }
+    } by {
+      @counts_chain(units, units.size)
+    }
+
     prove every unit in units { @value_of(unit) is not none }
     values = units.map(unit => @value_of(unit) else panic("a cluster's units are all measured"))
     clusters.push(Cluster { units, total: math.exact_sum(values) })
@@ -450,17 +541,17 @@ fn Survey.clusters(self) -> List<Cluster> {
 
 // Returns `start` and the hits that are connected to it, and adds those to `counted`.
 fn Survey.patch_around(self, start: Unit, edit counted: Set<Unit>) -> List<Unit> {
-  proved require counted.has(start) and @is_counted_hit(start)
+  proved require counted.has(start) and @is_hit(start)
 
   claim @are_new_hits(result, start, old counted, counted)
-  claim result.first() == start and @is_connected(result)
+  claim result.first() == start and is_connected(@layout, result)
   claim every unit in result { @has_hits_around(unit, counted) }
 
   var patch: List<Unit> = [start], explored = 0
   while explored < patch.size {
     decreases @layout.unit_count - explored
     invariant @are_new_hits(patch, start, old counted, counted)
-    invariant patch.first() == start and @is_connected(patch)
+    invariant patch.first() == start and is_connected(@layout, patch)
     invariant explored <= patch.size
       and every unit in patch[..explored] { @has_hits_around(unit, counted) }
 
@@ -538,16 +629,16 @@ pub spec fn Survey.is_whole(self, units: [Unit]) -> Bool {
 
 // The units are connected hits, and no other hit borders them.
 pub spec fn Survey.is_patch(self, units: [Unit]) -> Bool {
-  @is_connected(units) and every unit in units {
+  is_connected(@layout, units) and every unit in units {
     @is_hit(unit) and every other: Unit {
       if @is_hit(other) and @layout.borders(unit, other) { units.has(other) }
     }
   }
 }
 
-spec fn Survey.is_connected(self, units: [Unit]) -> Bool {
+spec fn is_connected(layout: Layout, units: [Unit]) -> Bool {
   every at in 1..units.size {
-    any earlier in 0..at { @layout.borders(units[earlier], units[at]) }
+    any earlier in 0..at { layout.borders(units[earlier], units[at]) }
   }
 }
 

@@ -2,8 +2,7 @@
 
 part of patchy
 
-// The patch's units are different hits that count, which took what's counted from `before` to
-// `after`.
+// The patch's units are different hits, which took what's counted from `before` to `after`.
 spec fn Survey.are_new_hits(
   self,
   patch: [Unit],
@@ -12,9 +11,7 @@ spec fn Survey.are_new_hits(
   after: Set<Unit>,
 ) -> Bool {
   has_no_repeats(patch)
-    and (every unit in patch {
-      @is_counted_hit(unit) and (unit == start or not before.has(unit))
-    })
+    and (every unit in patch { @is_hit(unit) and (unit == start or not before.has(unit)) })
     and every unit: Unit { after.has(unit) == (before.has(unit) or patch.has(unit)) }
 }
 

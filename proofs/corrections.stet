@@ -11,3 +11,39 @@ proof fn Survey.counts_chain(self, hits: [Unit], place: Int) {
 
   if place > 0 { @counts_chain(hits, place - 1) }
 }
+
+// The survey's own trail is a chain that leads to every unit that it needs.
+proof fn Survey.leads_to_the_needed(self, chain: Chain, unit: Unit) {
+  require chain.hits == @trail
+
+  claim if @needs(unit) { not @is_cut_off(unit) }
+
+  prove @is_chain(chain.hits)
+  prove if @needs(unit) { @is_start_or_beside(unit, chain.hits) }
+}
+
+// Connected units can go on the end of the trail if the first of them is needed.
+proof fn Survey.trail_grows(self, hits: [Unit]) {
+  require hits.size > 0, @needs(hits[0]), is_connected(@layout, hits)
+
+  claim @is_trail(@trail + hits)
+}
+
+// Every unit keeps its place and its status, and any new one is queued.
+spec fn only_queues(before: Map<Unit, Status>, after: Map<Unit, Status>) -> Bool {
+  after.size >= before.size
+    and (every at in 0..before.size { after.key_at(at) == before.key_at(at) })
+    and (every at in 0..after.size {
+      identical(after.value_at(at), if at < before.size { before.value_at(at) } else { :queued })
+    })
+    and every unit: Unit {
+      identical(
+        after.get(unit),
+        if after.has(unit) and not before.has(unit) {
+          some(Status.queued)
+        } else {
+          before.get(unit)
+        },
+      )
+    }
+}

@@ -157,12 +157,13 @@ pub proof fn Survey.needs_all_but_the_cut_off(self, unit: Unit) {
   claim @needs(unit) == not @is_cut_off(unit)
   claim @is_counted_hit(unit) == (@is_hit(unit) and not @is_cut_off(unit))
 
-  prove every hits: List<Unit> {
-    if @is_chain(hits) {
-      every hit in hits { @is_counted_hit(hit) }
+  @leads_to_the_needed(Chain { hits: @trail }, unit)
+  prove every chain: Chain {
+    if @is_chain(chain.hits) {
+      every hit in chain.hits { @is_counted_hit(hit) }
     }
   } by {
-    @counts_chain(hits, hits.size)
+    @counts_chain(chain.hits, chain.hits.size)
   }
 }
 
@@ -175,8 +176,12 @@ pub spec fn Survey.can_correct(self, unit: Unit, value: F64) -> Bool {
 // A unit isn't cut off if it's in the starting sample, or a chain of hits leads from there to one
 // of its neighbors.
 pub spec fn Survey.is_cut_off(self, unit: Unit) -> Bool {
-  not any hits: List<Unit> { @is_chain(hits) and @is_start_or_beside(unit, hits) }
+  not any chain: Chain {
+    @is_chain(chain.hits) and @is_start_or_beside(unit, chain.hits)
+  }
 }
+
+spec data Chain { hits: List<Unit> }
 
 spec fn Survey.is_chain(self, hits: [Unit]) -> Bool {
   @is_trail(hits) and every hit in hits { @is_hit(hit) }
@@ -187,7 +192,11 @@ spec fn Survey.is_trail_without(self, hits: [Unit], avoided: Unit) -> Bool {
 }
 
 spec fn Survey.is_start_or_beside(self, unit: Unit, hits: [Unit]) -> Bool {
-  @starting_sample.has(unit) or any hit in hits { @layout.borders(hit, unit) }
+  @starting_sample.has(unit) or is_beside(@layout, unit, hits)
+}
+
+spec fn is_beside(layout: Layout, unit: Unit, hits: [Unit]) -> Bool {
+  any hit in hits { layout.borders(hit, unit) }
 }
 
 spec fn Survey.is_needed_for(self, needed: Set<Unit>, hits: [Unit]) -> Bool {

@@ -239,6 +239,8 @@ fn Grid.neighbors(self, cell: Unit) -> List<Unit> {
 
 // Whether `other` is a neighbor of `unit`.
 pub spec fn Layout.borders(self, unit: Unit, other: Unit) -> Bool {
+  opaque
+
   match @shape {
     :line(reach) => 0 <= other < @unit_count and 1 <= (other - unit).abs() <= reach
     :grid(grid) => grid.borders(unit, other)
