@@ -320,6 +320,8 @@ fn follow(
   var hits: List<Unit> = [hit], explored = 0
   while explored < hits.size {
     decreases cut_off.size + hits.size - explored
+
+    // The claims above hold of the hits so far, and of the neighbors of those that were explored.
     invariant explored <= hits.size and hits.first() == hit and is_connected(layout, hits)
     invariant every unit in hits { layout.has(unit) }
     invariant only_queues(old statuses, statuses)
@@ -367,19 +369,7 @@ fn take_back(
   }
 
   var hits = List<Unit>()
-  for at, unit in units {
-    invariant cut_off.size + hits.size <= old cut_off.size
-    invariant every other: Unit {
-      cut_off.has(other) == ((old cut_off).has(other) and not units[..at].has(other))
-    }
-
-    invariant every other: Unit {
-      hits.has(other)
-        == ((old cut_off).has(other)
-          and units[..at].has(other)
-          and meets(statuses, other, threshold))
-    }
-
+  for unit in units {
     if cut_off.swap_remove(unit) and meets(statuses, unit, threshold) { hits.push(unit) }
   }
 

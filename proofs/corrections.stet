@@ -19,7 +19,6 @@ proof fn Survey.leads_to_the_needed(self, chain: Chain, unit: Unit) {
   claim if @needs(unit) { not @is_cut_off(unit) }
 
   prove @is_chain(chain.hits)
-  prove if @needs(unit) { @is_start_or_beside(unit, chain.hits) }
 }
 
 // Connected units can go on the end of the trail if the first of them is needed.

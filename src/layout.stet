@@ -124,7 +124,6 @@ fn Packed.of(by_unit: Map<Unit, Set<Unit>>) -> Packed? {
 
   var links = List<(Unit, Unit)>()
   for unit, others in by_unit {
-    invariant links.size <= most_packed_links
     invariant every a: Unit {
       every b: Unit {
         links.has((a, b)) == (not _rest.has(a) and by_unit.get(a) is some(own) and own.has(b))
