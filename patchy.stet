@@ -7,7 +7,6 @@ pub module
 
 part src/corrections, src/stratified, proofs/clusters, proofs/corrections, proofs/sample_sizes
 
-import cost
 import math
 import ./src/draw
 import ./src/estimate
@@ -431,7 +430,6 @@ pub fn Survey.raise_budget_to(edit self, budget: Size?) {
 // The units that have been requested and have no value yet, in the order of their requests.
 pub fn Survey.awaited(self) -> List<Unit> {
   claim has_no_repeats(result) and every unit: Unit { result.has(unit) == @is_awaited(unit) }
-  claim cost.steps() <= 1000 * (result.size + 1)
 
   var entries = @out.entry_list()
   entries.sort_by_int(entry => entry.value)

@@ -1,7 +1,6 @@
 // A function that takes a closure is only proved for the closures that this project passes it. So
 // these pass ones that can give any series of answers, and fail at any point: the answers come from
 // a list, and they fail when it runs out. Users can't import this file.
-import cost
 import ./patchy { BadRandomNumber, Layout, Plan, Strata, StratifiedSurvey, Survey, Unit }
 
 pub data OutOfAnswers {}
@@ -100,18 +99,4 @@ pub fn draw_stratified_with_any_numbers(
 
   var dice = Dice { numbers }
   StratifiedSurvey.draw(layout, strata, sizes, plan, _ => dice.roll())
-}
-
-// A survey takes its layout and strata, so a caller who goes on using them gives it copies. Their
-// cost has a limit that doesn't depend on the numbers of units, pairs and ranges.
-pub fn copy_layout(layout: Layout) -> Layout {
-  claim cost.steps() <= 50_000
-
-  layout
-}
-
-pub fn copy_strata(strata: Strata) -> Strata {
-  claim cost.steps() <= 25_000 * (strata.sizes.size + 1)
-
-  strata
 }

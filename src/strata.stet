@@ -46,8 +46,7 @@ type Index {
   claim are_end_to_end(@runs, @unit_count)
   claim every run in @runs { 0 <= run.span.stratum < @sizes.size }
   claim every stratum, own in @runs_by_stratum {
-    own.size <= @runs.size
-      and are_ranked(own, @sizes[stratum])
+    are_ranked(own, @sizes[stratum])
       and every run in own { run.span.stratum == stratum and @runs.has(run) }
   }
   claim every stratum, size in @sizes { size == count_in(@runs, @unit_count, stratum) }

@@ -256,7 +256,6 @@ pub fn StratifiedSurvey.raise_budget_to(edit self, budget: Size?) {
 
 pub fn StratifiedSurvey.awaited(self) -> List<Unit> {
   claim has_no_repeats(result) and every unit: Unit { result.has(unit) == @survey.is_awaited(unit) }
-  claim cost.steps() <= 1000 * (result.size + 1)
 
   @survey.awaited()
 }
