@@ -1,7 +1,7 @@
 # Notes
 
 ## Open questions about the spec
-- **Should a large layout from pairs or lists, or large strata, be allowed in a `const`?** Every program that builds is meant to go on building, and no survey is meant to pay for all of a layout or strata. Those clash, since Stet can only share a value by a `Frozen`, and a constant can't hold one. So a layout of up to 20,000 pairs, or strata of up to 10,000 ranges, is copied for each survey, in at most 15 µs, and can be a constant. A larger one is shared, and a program that had it in a constant has to make it at run time. Raising those limits would allow larger constants, and make each survey of that size copy more.
+- **Should a large layout from pairs or lists, or large strata, be allowed in a `const`?** Every program that builds is meant to go on building, and no survey is meant to pay for all of a layout or strata. Those clash, since Stet can only share a value by a `Frozen`, and a constant can't hold one. So a layout of up to 20,000 pairs, or strata of up to 10,000 ranges, is copied for each survey, in up to about 15 µs, and can be a constant. A larger one is shared, and a program that had it in a constant has to make it at run time. Raising those limits would allow larger constants, and make each survey of that size copy more.
 
 ## Rules that must always hold
 These hold with or without strata, and whatever I correct. A unit is *cut off* when it isn't a starting unit, and no chain of hits leads from the starting sample to one of its neighbors.

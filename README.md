@@ -137,12 +137,12 @@ If the unit becomes a hit, its neighbors are needed, so a complete survey may be
 So make your corrections in any order, and go on with the same survey. Once the values are right and it's complete, you get the clusters and figures that you'd have had with no slip.
 
 ## Time and memory
-- **Memory** depends on the units that a survey *needs*, which are the starting sample and every neighbor of a hit, and not on the size of the population. A complete survey requests all of those, and two million take about a second and 150 to 300 MB.
+- **Memory** depends on the units that a survey *needs*, which are the starting sample and every neighbor of a hit, and not on the size of the population. It also keeps those that were requested and then cut off. A complete survey requests all that it needs, and two million take about a second and 150 to 300 MB.
 - **A budget limits the measuring, and not the memory,** since an incomplete result lists every unit that's needed. On a line with a `reach` of 5 million, one hit needs up to 10 million units, and takes about 550 MB even with a budget of 10.
 - **Time** grows with the number of hits times the neighbors that each has. 10,000 hits with a `reach` of 10,000 take 1 to 2 s, and 40,000 with a `reach` of 40,000 take about 25 s. For a long reach, group the records into blocks, and make each block a unit.
-- **A correction** that stops a unit from being a hit follows every patch again, which takes about 0.4 s for two million units. One that makes a hit looks through the starting sample and the unit's neighbors, and any other is one lookup.
+- **A correction** that stops a unit from being a hit follows every patch again, which takes about 0.4 s for two million units. One that makes a hit looks through its neighbors, and through any patch that it leads back to. Any other is a few lookups.
 - **`awaited()`** takes time only for the units that are out, so you can call it at every step.
-- **Surveys share a large layout or strata,** so make those once. 5000 surveys of 500 units take about 0.25 s on a layout of two million pairs, and about a second with strata of a million ranges. A layout of up to 20,000 pairs, or strata of up to 10,000 ranges, is copied instead, which takes at most 15 µs and 640 KB. In a list, each stretch of units in one stratum is a range. Only those that are copied, and lines and grids of any size, can be kept in a `const`.
+- **Surveys share a large layout or strata,** so make those once. 5000 surveys of 500 units take about 0.25 s on a layout of two million pairs, and about a second with strata of a million ranges. A layout of up to 20,000 pairs, or strata of up to 10,000 ranges, is copied instead, which takes up to about 15 µs and 640 KB. In a list, each stretch of units in one stratum is a range. Only those that are copied, and lines and grids of any size, can be kept in a `const`.
 - **Strata** cost time and memory for each range, whatever its size. 10,000 strata with 200,000 starting units and a patch across every boundary take about 0.3 s. Time grows as the square of the number of differently shaped clusters that reach into any one stratum, where a shape is the number of units in each stratum. 20,000 take about 2.5 s, as when one stratum lies between 10,000 others and a patch crosses each boundary.
 
 ## Reading the result
@@ -155,16 +155,17 @@ The proofs cover which units are requested, which values are kept and which clus
 
 - **Layouts.** Neighbors are always mutual. A line, a grid, and a layout from pairs or lists have just the neighbors that you described. One is refused only for a unit that doesn't exist, a one-way list or more than 2^56 cells.
 - **Starting.** `from_sample` succeeds exactly when the sample's units are different and in the layout, there are at least 2 or else all of them, the budget covers them, and the threshold is a number. `draw` judges a plan the same way, before it asks for any random number, and starts from as many different units as you asked for.
-- **Requests.** No unit is requested twice, and the requests never exceed the budget. The starting sample comes first, and any other unit is a hit's neighbor when it's requested. `request` gives none exactly when the budget is spent or every unit that's needed so far has been requested.
+- **Requests.** No unit is requested twice, and the requests never exceed the budget. The starting sample comes first, and any other unit is the neighbor of a hit that isn't cut off when it's requested. So a unit that's cut off is never requested. `request` gives none exactly when the budget is spent or every unit that's needed so far has been requested.
 - **Values.** `record` accepts exactly a finite value for an awaited unit, and only `correct` ever changes that value. The unit is then a hit exactly if it meets the threshold. Raising the budget never lowers it, and changes nothing else.
-- **Corrections.** `correct` accepts exactly a finite value for a recorded unit, unless that would leave a hit or an awaited unit with no chain of hits leading to it from the starting sample. The unit then has that value, and is a hit exactly if it meets the threshold. No other value changes, and nor do the requests or the budget. A refusal names the unit and changes nothing, and any hit or awaited unit that it says would be cut off really would be. A correction to the same value changes nothing. The other rules here still hold after any corrections.
+- **Corrections.** `correct` accepts exactly a finite value for a recorded unit. The unit then has that value, and is a hit exactly if it meets the threshold. No other value changes, and nor do the requests or the budget. A refusal names the unit and changes nothing, and a correction to the same value changes nothing. After any corrections, the units that are needed are exactly those that aren't cut off, and the other rules here still hold.
+- **What's out.** `awaited` lists each unit that was requested and has no value, once, even if it's cut off.
 - **`run`** measures each unit that it requests once, and records that answer for that unit. Unless your measuring fails or gives a value that isn't finite, it stops only when `request` would give none.
-- **Results.** `outcome` gives an incomplete result exactly when a starting unit or a neighbor of a hit hasn't been measured. It lists just those units. It has a provisional estimate once the starting sample is measured, unless the arithmetic reports an overflow.
-- **Clusters.** Every hit and every starting unit is in exactly one of an estimate's clusters, and no other unit is in any. So a bordering unit is in one only if it was in the starting sample. A cluster is either one starting unit below the threshold, or one whole connected patch of the hits found so far, with a starting unit in it. Its total is the sum of its values, rounded once.
+- **Results.** `outcome` gives an incomplete result exactly when a unit that isn't cut off hasn't been measured. It lists just those units. It has a provisional estimate once the starting sample is measured, unless the arithmetic reports an overflow.
+- **Clusters.** Every starting unit, and every hit that isn't cut off, is in exactly one of an estimate's clusters, and no other unit is in any. So a bordering unit is in one only if it was in the starting sample. A cluster is either one starting unit below the threshold, or one whole connected patch of the hits found so far, with a starting unit in it. Its total is the sum of its values, rounded once.
 - **Ending.** `draw`, `run`, `correct` and the search for clusters always end, and never panic, with or without strata.
 - **Describing strata.** Each unit is in just the stratum that you described, and `sizes` counts them. A list or ranges are accepted exactly when they put every unit of the layout in a stratum once, and cover no other unit. A refusal names a unit that has the fault it gives.
 - **Starting with strata.** A plan is accepted exactly when the strata have as many units as the layout, each has a sample size of at least 2 or else all of its units, the budget covers their sum, and the threshold is a number. An earlier sample's units also have to be different and in the layout. `draw` judges the plan before it asks for any random number, and gives each stratum as many different starting units as you asked for. A refusal over a sample size names a stratum that has that fault.
-- **Going on with strata.** The rules above for requests, values, corrections, results and clusters hold for a `StratifiedSurvey` too. Its `run` only measures the unit that it has just requested, and records that answer for it. A cluster's units and values are split correctly among the strata.
+- **Going on with strata.** The rules above for requests, values, corrections, what's out, results and clusters hold for a `StratifiedSurvey` too. Its `run` only measures the unit that it has just requested, and records that answer for it. A cluster's units and values are split correctly among the strata.
 
 ### Where the proofs stop
 - **At your closures.** Stet proves `draw` and `run` only for the closures that this project passes them. Those in proved.stet give any series of answers, and can fail at any point. Your own closure isn't looked at, so it may still panic, never return, or give numbers that aren't fair. To have a rule proved with it, put a claim on your function that makes the call.
@@ -175,10 +176,11 @@ The proofs cover which units are requested, which values are kept and which clus
 ## What's only tested
 - **The arithmetic.** Over every possible starting sample of many small populations, the estimates average to the true total, and the squared standard errors to the true variance. Large cases are compared with exact fractions, and test/large.stet surveys millions of units. That an overflow is only reported for a figure that's too large is also just tested.
 - **The arithmetic with strata.** Over every possible sample of many small populations, the whole and each stratum average to their true totals. Each standard error or fallback matches the textbook's sums, whose variances average to the true ones. A single stratum gives the same sample and figures as none, and test/many_strata.stet surveys 10,000 strata.
-- **That a corrected survey gives the figures that it would have without the slip.** That's tried for any one slip in every arrangement of hits on a small grid, and test/corrections.stet corrects surveys of millions of units.
+- **That a corrected survey gives the figures that it would have without the slip.** That's tried for any one slip in every arrangement of hits on a small grid, and for many slips that are corrected in any order, with and without strata. test/corrections.stet corrects surveys of millions of units.
+- **That a survey doesn't pay for all of a large layout or strata, and that `awaited` is quick.** test/many_surveys.stet times 5000 surveys, and keeps 30, for each way of making them. test/awaited.stet times `awaited` through a survey of 200,000 units.
 - **That the exact variance is never negative without strata,** whatever the values. That's worked out in exact integers for every population of up to 30 units, and for generated ones of up to 2^56 units, with either samples of up to 40 or clusters of up to 8 units. The rounding error is compared with exact fractions where the variance's terms cancel the most, from tiny samples to those that leave out one unit.
 - **The fairness of the draw,** over every sequence of random numbers for up to 7 units, with and without strata.
-- Which reason a `LayoutError`, a `PlanError`, a `RecordError` or a `CorrectionError` gives, and that a unit stays awaited if measuring it fails.
+- Which reason a `LayoutError`, a `PlanError`, a `RecordError` or a `CorrectionError` gives, that a unit stays awaited if measuring it fails, and that `awaited` is in the order of the requests.
 
 Surveys whose requests, answers, corrections and budget raises come in any order are also compared with a slow model, with and without strata.
 
