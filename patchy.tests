@@ -1,21 +1,11 @@
 import random
+import ./tests/helpers { requests_of }
 
 // Units 1 to 3 and unit 6 are the patches.
 const records: List<F64> = [0.0, 5.0, 9.0, 7.0, 4.0, 0.0, 8.0, 1.0, 0.0, 2.0]
 
 fn survey_of_records(sample: [Unit], budget: Size? = none) -> Survey {
   Survey.from_sample(Layout.line(records.size), sample, Plan { threshold: 5.0, budget })
-}
-
-// Runs a survey, and returns the units that it asked for.
-fn requests_of(edit survey: Survey, values: [F64]) -> List<Unit> {
-  var requests = List<Unit>()
-  survey.run(unit => {
-    requests.push(unit)
-    values[unit]
-  })
-
-  requests
 }
 
 test "without a hit, only the starting sample is requested" {

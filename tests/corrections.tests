@@ -1,25 +1,10 @@
 import patchy { CorrectionError, Estimate, Layout, Plan, RecordError, Survey, Unit }
+import ./helpers { requests_of, zeros, zeros_but }
 
 const ten = Layout.line(10)
 
-// The values that aren't 0.
-type Sheet = List<(Unit, F64)>
-
-fn value_in(sheet: Sheet, unit: Unit) -> F64 { Map.of_pairs(sheet).get(unit) else 0.0 }
-
 fn start_from(sample: [Unit], threshold: F64 = 1.0, budget: Size? = none) -> Survey {
   Survey.from_sample(ten, sample, Plan { threshold, budget })
-}
-
-// Runs a survey, and returns the units that it asked for.
-fn go_on(edit survey: Survey, sheet: Sheet) -> List<Unit> {
-  var requests = List<Unit>()
-  survey.run(unit => {
-    requests.push(unit)
-    value_in(sheet, unit)
-  })
-
-  requests
 }
 
 fn shown(found: Estimate) -> Text {
@@ -36,9 +21,14 @@ fn result_of(survey: Survey) -> Text {
   }
 }
 
+fn clusters_of(survey: Survey) -> List<List<Unit>> {
+  :complete(found) = survey.outcome() else panic("it should be complete")
+  found.clusters.map(cluster => copy cluster.units)
+}
+
 test "an extra zero is corrected, twice, and then another unit" {
   var survey = start_from([0, 3, 7])
-  expect go_on(edit survey, [(3, 60.0), (4, 4.0)]) == [0, 3, 7, 2, 4, 5]
+  expect requests_of(edit survey, zeros_but([(3, 60.0), (4, 4.0)])) == [0, 3, 7, 2, 4, 5]
   expect result_of(survey) == "120.0000 ± 81.9756"
   for _ in 0..2 {
     survey.correct(3, 6.0)
@@ -52,7 +42,7 @@ test "an extra zero is corrected, twice, and then another unit" {
 
 test "a value is corrected in a survey with no hits" {
   var survey = start_from([0, 1, 5, 9], threshold: 10.0)
-  _ = go_on(edit survey, [(0, 1.0), (1, 3.0), (5, 2.0), (9, 4.0)])
+  _ = requests_of(edit survey, zeros_but([(0, 1.0), (1, 3.0), (5, 2.0), (9, 4.0)]))
   expect result_of(survey) == "25.0000 ± 5.0000"
   survey.correct(9, 8.0)
   expect result_of(survey) == "35.0000 ± 12.0416"
@@ -60,28 +50,28 @@ test "a value is corrected in a survey with no hits" {
 
 test "a find that was written down as 0 reopens a complete survey" {
   var survey = start_from([0, 3, 7])
-  expect go_on(edit survey, [(3, 6.0)]) == [0, 3, 7, 2, 4]
+  expect requests_of(edit survey, zeros_but([(3, 6.0)])) == [0, 3, 7, 2, 4]
   expect result_of(survey) == "20.0000 ± 16.7332"
   survey.correct(4, 4.0)
   expect survey.is_hit(4) and result_of(survey) == "needs [5], with 18.7500 ± 12.8087 so far"
-  expect go_on(edit survey, []) == [5]
+  expect requests_of(edit survey, zeros) == [5]
   expect result_of(survey) == "18.7500 ± 12.8087" and survey.request_count == 6
 }
 
 test "a correction is accepted when the budget is spent, and uses none of it" {
   var survey = start_from([0, 3, 7], budget: 5)
-  _ = go_on(edit survey, [(3, 6.0)])
+  _ = requests_of(edit survey, zeros_but([(3, 6.0)]))
   survey.correct(4, 4.0)
   expect survey.request_count == 5 and survey.request() is none
   expect result_of(survey) == "needs [5], with 18.7500 ± 12.8087 so far"
   survey.raise_budget_to(6)
-  expect go_on(edit survey, []) == [5]
+  expect requests_of(edit survey, zeros) == [5]
   expect result_of(survey) == "18.7500 ± 12.8087" and survey.request_count == 6
 }
 
 test "a 7 that was a 1 stops being a hit" {
   var survey = start_from([2, 3, 4, 8], threshold: 5.0)
-  _ = go_on(edit survey, [(3, 7.0), (8, 2.0)])
+  _ = requests_of(edit survey, zeros_but([(3, 7.0), (8, 2.0)]))
   expect result_of(survey) == "22.5000 ± 12.7965"
   survey.correct(3, 1.0)
   expect not survey.is_hit(3) and result_of(survey) == "7.5000 ± 3.7081"
@@ -107,15 +97,15 @@ test "a correction is refused unless the unit has a value and the new one is fin
 
 test "the neighbors of a false hit aren't requested, unless another hit needs them" {
   var survey = start_from([3, 5], budget: 2)
-  _ = go_on(edit survey, [(3, 6.0), (5, 2.0)])
+  _ = requests_of(edit survey, zeros_but([(3, 6.0), (5, 2.0)]))
   survey.correct(3, 0.0)
   survey.raise_budget_to(none)
-  expect go_on(edit survey, []) == [4, 6]
+  expect requests_of(edit survey, zeros) == [4, 6]
 }
 
 test "the measured neighbors of a false hit don't count, and aren't requested again" {
   var survey = start_from([0, 3])
-  _ = go_on(edit survey, [(3, 6.0), (4, 0.5)])
+  _ = requests_of(edit survey, zeros_but([(3, 6.0), (4, 0.5)]))
   survey.correct(3, 0.0)
   expect result_of(survey) == "0.0000 ± 0.0000"
   expect survey.value_of(4) == 0.5 and survey.request_count == 4
@@ -125,29 +115,22 @@ test "the measured neighbors of a false hit don't count, and aren't requested ag
 
 test "a patch splits in two if each half has a starting unit" {
   var survey = start_from([2, 6])
-  _ = go_on(edit survey, [(2, 1.0), (3, 2.0), (4, 3.0), (5, 4.0), (6, 5.0)])
+  _ = requests_of(edit survey, zeros_but([(2, 1.0), (3, 2.0), (4, 3.0), (5, 4.0), (6, 5.0)]))
   survey.correct(4, 0.5)
-  :complete(found) = survey.outcome() else panic("both halves are enclosed")
-  expect found.clusters.map(cluster => copy cluster.units) == [[2, 3], [6, 5]]
+  expect clusters_of(survey) == [[2, 3], [6, 5]]
 }
 
 test "a hit that was found through a false one is kept if a later hit leads to it too" {
   ring = Layout.from_pairs(5, [(0, 1), (1, 2), (2, 3), (3, 4), (4, 0)])
   var survey = Survey.from_sample(ring, [0, 1], Plan { threshold: 1.0 })
-  expect go_on(edit survey, [(0, 1.0), (1, 1.0), (2, 1.0), (3, 1.0), (4, 1.0)]) == [0, 1, 4, 2, 3]
+  expect requests_of(edit survey, [1.0; 5]) == [0, 1, 4, 2, 3]
   survey.correct(1, 0.0)
-  :complete(found) = survey.outcome() else panic("every unit is measured")
-  expect found.clusters.map(cluster => copy cluster.units) == [[0, 4, 3, 2], [1]]
-}
-
-fn clusters_of(survey: Survey) -> List<List<Unit>> {
-  :complete(found) = survey.outcome() else panic("it should be complete")
-  found.clusters.map(cluster => copy cluster.units)
+  expect clusters_of(survey) == [[0, 4, 3, 2], [1]]
 }
 
 test "a hit that only a false one led to keeps its value, and doesn't count" {
   var survey = start_from([0, 3, 7])
-  expect go_on(edit survey, [(3, 6.0), (4, 4.0)]) == [0, 3, 7, 2, 4, 5]
+  expect requests_of(edit survey, zeros_but([(3, 6.0), (4, 4.0)])) == [0, 3, 7, 2, 4, 5]
   expect result_of(survey) == "18.7500 ± 12.8087"
 
   survey.correct(3, 0.0)
@@ -162,14 +145,14 @@ test "a value that went on the wrong line is moved, and counts once a patch reac
   var survey = start_from([3, 6])
   expect survey.request() == 3 and survey.request() == 6
   survey.record(3, 9.0)
-  expect go_on(edit survey, []) == [2, 4]
+  expect requests_of(edit survey, zeros) == [2, 4]
 
   survey.correct(3, 0.0)
   survey.correct(4, 9.0)
   expect survey.request() is none
 
   survey.record(6, 5.0)
-  expect go_on(edit survey, [(5, 2.0)]) == [5, 7]
+  expect requests_of(edit survey, zeros_but([(5, 2.0)])) == [5, 7]
   expect result_of(survey) == "30.0000 ± 20.4939" and clusters_of(survey) == [[3], [6, 5, 4]]
 }
 
@@ -177,7 +160,7 @@ test "a unit that's cut off while it's out stays awaited, and holds nothing up" 
   var survey = start_from([0, 3, 7])
   for unit in [0, 3, 7] {
     expect survey.request() == unit
-    survey.record(unit, value_in([(3, 6.0)], unit))
+    survey.record(unit, if unit == 3 { 6.0 } else { 0.0 })
   }
 
   expect survey.request() == 2
@@ -190,21 +173,20 @@ test "a unit that's cut off while it's out stays awaited, and holds nothing up" 
 
   survey.correct(3, 6.0)
   expect result_of(survey) == "needs [4, 1], with 20.6250 ± 14.0896 so far"
-  expect go_on(edit survey, []) == [4, 1]
+  expect requests_of(edit survey, zeros) == [4, 1]
   expect result_of(survey) == "20.6250 ± 14.0896"
 }
 
 test "a unit that's cut off stays charged to the budget, and its neighbors aren't requested" {
   var survey = start_from([6, 4], budget: 4)
-  sheet: Sheet = [(4, 4.0), (7, 4.0)]
-  expect go_on(edit survey, sheet + [(6, 6.0)]) == [6, 4, 5, 7]
+  expect requests_of(edit survey, zeros_but([(4, 4.0), (6, 6.0), (7, 4.0)])) == [6, 4, 5, 7]
 
   survey.correct(6, 0.0)
   expect survey.request() is none
   expect result_of(survey) == "needs [3], with 20.0000 ± 17.8885 so far"
 
   survey.raise_budget_to(5)
-  expect go_on(edit survey, sheet) == [3]
+  expect requests_of(edit survey, zeros_but([(4, 4.0), (7, 4.0)])) == [3]
   expect result_of(survey) == "20.0000 ± 17.8885"
 
   survey.raise_budget_to(none)
@@ -213,11 +195,11 @@ test "a unit that's cut off stays charged to the budget, and its neighbors aren'
 
 test "two slips in a row are corrected in either order, and put back in either order" {
   var survey = start_from([0, 3, 7])
-  sheet: Sheet = [(3, 6.0), (4, 4.0)]
-  _ = go_on(edit survey, sheet)
+  values = zeros_but([(3, 6.0), (4, 4.0)])
+  _ = requests_of(edit survey, values)
   for unit in each([3, 4], [4, 3]) { survey.correct(unit, 0.0) }
   expect survey.value_of(4) == 0.0 and result_of(survey) == "0.0000 ± 0.0000"
-  for unit in each([3, 4], [4, 3]) { survey.correct(unit, value_in(sheet, unit)) }
+  for unit in each([3, 4], [4, 3]) { survey.correct(unit, values[unit]) }
   expect result_of(survey) == "18.7500 ± 12.8087" and survey.request_count == 6
 }
 

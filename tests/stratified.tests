@@ -3,6 +3,7 @@ import patchy {
   BadRandomNumber, Figure, Layout, Overflow, Plan, PlanError, SampleSizeError, Strata, StrataError,
   StratifiedEstimate, StratifiedShortfall, StratifiedSurvey, Survey, Unit,
 }
+import ./helpers { requests_of }
 
 const ten = Layout.line(10)
 const plan = Plan { threshold: 1.0 }
@@ -16,11 +17,16 @@ fn start_from(sample: [Unit], budget: Size? = none) -> StratifiedSurvey {
   StratifiedSurvey.from_sample(ten, two_strata(), sample, Plan { ..plan, budget })
 }
 
-fn finish(take survey: StratifiedSurvey, values: [F64]) -> StratifiedEstimate {
-  var going = survey
-  going.run(unit => values[unit])
-  :complete(found) = going.outcome() else panic("it should be complete")
+// Reads the result of a survey that should be complete, with nothing left to request.
+fn estimate_of(take survey: StratifiedSurvey) -> StratifiedEstimate {
+  expect survey.request() is none
+  :complete(found) = survey.outcome() else panic("it should be complete")
   found
+}
+
+fn finish(take survey: StratifiedSurvey, values: [F64]) -> StratifiedEstimate {
+  survey.run(unit => values[unit])
+  estimate_of(survey)
 }
 
 fn shown(figure: Figure, places: Int) -> Text {
@@ -36,13 +42,8 @@ fn figures_of(found: StratifiedEstimate, places: Int = 4) -> List<Text> {
 const across_figures: List<Text> = ["15.0000 ± 8.6603", "9.0000 ± 5.1962", "6.0000 ± 3.4641"]
 
 test "the starting sample is requested first, and then a patch is followed across a boundary" {
-  var survey = start_from([0, 3, 7, 9]), requests = List<Unit>()
-  survey.run(unit => {
-    requests.push(unit)
-    across[unit]
-  })
-
-  expect requests == [0, 3, 7, 9, 2, 4, 5] and survey.request_count() == 7
+  var survey = start_from([0, 3, 7, 9])
+  expect requests_of(edit survey, across) == [0, 3, 7, 9, 2, 4, 5] and survey.request_count() == 7
   expect survey.starting_sample() == [0, 3, 7, 9] and survey.sample_sizes == [2, 2]
   expect survey.is_hit(4) and not survey.is_hit(5) and survey.value_of(4) == 4.0
 }
@@ -76,12 +77,12 @@ test "a correction joins two patches across a boundary" {
   var survey = start_from([0, 3, 5, 9])
   survey.run(unit => if unit == 3 { 6.0 } else if unit == 5 { 2.0 } else { 0.0 })
   expect survey.request_count() == 7 and [2, 4, 6].all(unit => survey.value_of(unit) == 0.0)
-  expect figures_of(finish(survey, []))
+  expect figures_of(estimate_of(survey))
     == ["18.0000 ± 9.7980", "12.0000 ± 8.4853", "6.0000 ± 4.8990"]
 
   survey.correct(4, 4.0)
   expect survey.value_of(4) == 4.0 and survey.request() is none
-  found = finish(survey, [])
+  found = estimate_of(survey)
   expect found.clusters.any(cluster => cluster.units == [3, 4, 5])
   expect figures_of(found) == ["15.0000 ± 6.7082", "7.5000 ± 3.3541", "7.5000 ± 3.3541"]
 }
@@ -90,18 +91,18 @@ test "a patch is cut off, and then reached from its other side" {
   var survey = start_from([0, 3, 7, 9])
   values = [0.0, 0.0, 0.0, 6.0, 4.0, 2.0, 0.0, 0.0, 0.0, 3.0]
   survey.run(unit => values[unit])
-  expect survey.request_count() == 9 and shown(finish(survey, []).whole, 4) == "24.0000 ± 7.7736"
+  expect survey.request_count() == 9 and shown(estimate_of(survey).whole, 4) == "24.0000 ± 7.7736"
 
   for (unit, value) in [(3, 0.0), (6, 1.0)] {
     survey.correct(unit, value)
     expect survey.request() is none
-    expect figures_of(finish(survey, []))
+    expect figures_of(estimate_of(survey))
       == ["9.0000 ± 7.3485", "0.0000 ± 0.0000", "9.0000 ± 7.3485"]
   }
 
   survey.correct(7, 2.0)
   expect survey.request() is none and survey.request_count() == 9
-  found = finish(survey, [])
+  found = estimate_of(survey)
   expect found.clusters.any(cluster => cluster.units == [7, 6, 5, 4])
   expect figures_of(found) == ["18.6429 ± 5.5920", "0.0000 ± 0.0000", "18.6429 ± 5.5920"]
 }
@@ -111,7 +112,7 @@ test "a correction is refused for the same reasons as without strata" {
   expect survey.correct(3, 1.0) fails :not_recorded(3)
   survey.run(unit => across[unit])
   expect survey.correct(3, F64.nan()) fails :not_finite(3)
-  expect figures_of(finish(survey, [])) == across_figures
+  expect figures_of(estimate_of(survey)) == across_figures
 }
 
 test "without hits it's ordinary stratified sampling, and an empty stratum gives 0" {
@@ -147,7 +148,7 @@ test "a vast, even stratum doesn't make a negative variance look like rounding" 
   strata = Strata.from_ranges(line, [[(0, 4)], [(5, 7)], [(8, (1 << 40) - 1)]])
   var survey = StratifiedSurvey.from_sample(line, strata, [0, 2, 5, 6, 100, 200], plan)
   survey.run(unit => if unit < 8 { awkward[unit] } else { 0.5 })
-  found = finish(survey, [])
+  found = estimate_of(survey)
   expect found.whole.is_fallback and found.whole.standard_error > 1e11
   expect found.strata[2].standard_error == 0.0 and not found.strata[2].is_fallback
 }
@@ -158,7 +159,7 @@ test "a variance that's only negative by rounding isn't a fallback" {
   strata = Strata.from_ranges(line, [[(0, 1)], [(2, line.unit_count - 1)]])
   var survey = StratifiedSurvey.from_sample(line, strata, [0, 1, 100, 200, 300], plan)
   survey.run(unit => if unit >= 100 and unit % 100 < size { 3.0 } else { 0.0 })
-  found = finish(survey, [])
+  found = estimate_of(survey)
   for figure in [found.whole, found.strata[1]] {
     expect not figure.is_fallback and figure.standard_error <= 1e-7 * figure.total
   }
@@ -255,7 +256,7 @@ test "a stratum of one unit takes a size of 1, and an empty one a size of 0" {
 test "an empty population gives 0" {
   strata = Strata.from_ranges(Layout.line(0), [[]])
   survey = StratifiedSurvey.draw(Layout.line(0), strata, [0], plan, _ => -1)
-  expect figures_of(finish(survey, []), 0) == ["0 ± 0", "0 ± 0"]
+  expect figures_of(estimate_of(survey), 0) == ["0 ± 0", "0 ± 0"]
 }
 
 test "a trillion records cost no more than ten" {
@@ -265,7 +266,7 @@ test "a trillion records cost no more than ten" {
   var survey = StratifiedSurvey.from_sample(line, strata, [998, 5000, 6000, count - 1], plan)
   survey.run(unit => if 998 <= unit <= 1001 { 5.0 } else { 0.0 })
   expect survey.request_count() == 9
-  expect figures_of(finish(survey, []), 2)
+  expect figures_of(estimate_of(survey), 2)
     == ["10002.50 ± 9992.50", "5001.25 ± 4996.25", "5001.25 ± 4996.25"]
 
   var rng = random.new(1)
