@@ -1,3 +1,5 @@
+import /tests/helpers { count_every_draw }
+
 fn factorial(n: Int) -> Int {
   if n <= 1 { 1 } else { n * factorial(n - 1) }
 }
@@ -5,20 +7,11 @@ fn factorial(n: Int) -> Int {
 test "over all sequences of random numbers, every sample comes up equally often" {
   count = each(0..=7)
   for size in 0..=count {
-    var times_drawn = Map<List<Int>, Int>()
+    times_drawn = count_every_draw((edit dice) => {
+      without_replacement(count, size, n => dice.below(n)).keys()
+    })
+
     sequence_count = factorial(count) / factorial(count - size)
-    for sequence in 0..sequence_count {
-      // The digits of `sequence`, in a mixed radix, are the random numbers.
-      var digits = sequence
-      sample = without_replacement(count, size, limit => {
-        digit = digits % limit
-        digits /= limit
-        digit
-      })
-
-      times_drawn.increment(sample.keys().sorted())
-    }
-
     expect times_drawn.size == sequence_count / factorial(size)
     expect times_drawn.all((_, times) => times == factorial(size))
   }

@@ -33,3 +33,27 @@ pub fn zeros_but(given: [(Unit, F64)], count: Size = 10) -> List<F64> {
 }
 
 pub const zeros = zeros_but([])
+
+// One sequence of random numbers, which are the digits of a number in a mixed radix.
+pub type Dice { digits: Int }
+
+pub fn Dice.below(edit self, limit: Int) -> Int {
+  digit = @digits % limit
+  @digits /= limit
+  digit
+}
+
+// Draws once from each possible sequence of random numbers, and counts how often each sample comes
+// up, with its units in order.
+pub fn count_every_draw(draw: fn(edit Dice) -> List<Unit>) -> Map<List<Unit>, Int> {
+  var times_drawn = Map<List<Unit>, Int>(), sequence = 0
+  loop {
+    var dice = Dice { digits: sequence }
+    sample = draw(edit dice)
+
+    // Digits that are left over show that the sequences have begun to repeat.
+    if dice.digits > 0 { return times_drawn }
+    times_drawn.increment(sample.sorted())
+    sequence += 1
+  }
+}

@@ -2,6 +2,7 @@
 // formulas: the estimates have to average to the true total, and their squared standard errors to
 // the true variance.
 import patchy { Cluster, Figure, Layout, Plan, Strata, StratifiedSurvey, Survey, Unit }
+import ./helpers { count_every_draw }
 
 fn samples_of(unit_count: Size, size: Size) -> List<List<Unit>> {
   if size == 0 { return [List<Unit>()] }
@@ -56,26 +57,20 @@ test "any seven units, with any neighbors" (
   }
 }
 
+fn expect_equally_often(times_drawn: Map<List<Unit>, Int>, samples: [List<Unit>]) {
+  draw_count = times_drawn.values().sum()
+  expect times_drawn.size == samples.size
+  expect samples.all(sample => (times_drawn.get(sample) else 0) * samples.size == draw_count)
+}
+
 test "over all sequences of random numbers, a survey starts from every sample equally often" {
   size = each(2..=6)
-  var times_drawn = Map<List<Unit>, Int>(), sequence = 0
-  loop {
-    // The digits of `sequence`, in a mixed radix, are the random numbers. Any that are left over
-    // show that the sequences have begun to repeat.
-    var digits = sequence
-    survey = Survey.draw(Layout.grid(3, 2), size, Plan { threshold: 1.0 }, limit => {
-      digit = digits % limit
-      digits /= limit
-      digit
-    })
+  plan = Plan { threshold: 1.0 }
+  times_drawn = count_every_draw((edit dice) => {
+    Survey.draw(Layout.grid(3, 2), size, plan, n => dice.below(n)).starting_sample
+  })
 
-    if digits > 0 { break }
-    times_drawn.increment(survey.starting_sample.sorted())
-    sequence += 1
-  }
-
-  samples = samples_of(6, size)
-  expect samples.all(sample => (times_drawn.get(sample) else 0) * samples.size == sequence)
+  expect_equally_often(times_drawn, samples_of(6, size))
 }
 
 // Every sample that has the given number of units from each stratum.
@@ -91,23 +86,13 @@ test "over all sequences of random numbers, every stratified sample comes up equ
   sizes: List<Size> = [each(2, 3), 0, each(2, 3, 4)]
   layout = Layout.line(by_unit.size)
   strata = Strata.from_list(layout, 3, by_unit)
-  var times_drawn = Map<List<Unit>, Int>(), sequence = 0
-  loop {
-    var digits = sequence
-    survey = StratifiedSurvey.draw(layout, strata, sizes, Plan { threshold: 1.0 }, limit => {
-      digit = digits % limit
-      digits /= limit
-      digit
-    })
+  plan = Plan { threshold: 1.0 }
+  times_drawn = count_every_draw((edit dice) => {
+    survey = StratifiedSurvey.draw(layout, strata, sizes, plan, n => dice.below(n))
+    copy survey.starting_sample()
+  })
 
-    if digits > 0 { break }
-    times_drawn.increment(survey.starting_sample().sorted())
-    sequence += 1
-  }
-
-  samples = stratified_samples_of(by_unit, sizes)
-  expect times_drawn.size == samples.size
-  expect samples.all(sample => (times_drawn.get(sample) else 0) * samples.size == sequence)
+  expect_equally_often(times_drawn, stratified_samples_of(by_unit, sizes))
 }
 
 // The textbook's sums, with each chance found by counting samples. A fallback hides the estimate of
