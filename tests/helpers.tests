@@ -1,7 +1,7 @@
 // Helpers that several files of tests share.
 import patchy { RecordError, StratifiedSurvey, Survey, Unit }
 
-// What a test can do with either kind of survey.
+// Lets a helper run either kind of survey.
 pub trait AnySurvey {
   run<E>(edit self, measure: fn(Unit) -> F64 fails E) fails E | RecordError
 }

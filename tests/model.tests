@@ -2,9 +2,10 @@
 // crews would. After each step, it's compared with a slow model that's written from the spec.
 import random
 import patchy {
-  CorrectionError, Estimate, Layout, Outcome, Plan, Shortfall, Strata, StratifiedEstimate,
-  StratifiedOutcome, StratifiedSurvey, Survey,
+  CorrectionError, Estimate, Layout, Outcome, Overflow, Plan, RecordError, Shortfall, Strata,
+  StratifiedEstimate, StratifiedOutcome, StratifiedSurvey, Survey, Unit,
 }
+import ./helpers { AnySurvey }
 
 const side = 4
 const cell_count = side * side
@@ -91,7 +92,60 @@ fn Model.expect_outcome(self, outcome: Outcome) {
   }
 }
 
-fn take_step(edit survey: Survey, edit model: Model, step: Step) {
+// The other calls that the model covers, which both kinds of survey have.
+trait Modeled: AnySurvey {
+  request(edit self) -> Unit?
+  record(edit self, unit: Unit, value: F64) fails RecordError
+  correct(edit self, unit: Unit, value: F64) fails CorrectionError
+  raise_budget_to(edit self, budget: Size)
+  count_requests(self) -> Size
+  awaited(self) -> List<Unit>
+  value_of(self, unit: Unit) -> F64?
+  is_hit(self, unit: Unit) -> Bool
+  whole_outcome(self) -> Outcome fails Overflow
+}
+
+Survey is Modeled {
+  fn request(edit self) -> Unit? { @request() }
+  fn record(edit self, unit: Unit, value: F64) { @record(unit, value) }
+  fn correct(edit self, unit: Unit, value: F64) { @correct(unit, value) }
+  fn raise_budget_to(edit self, budget: Size) { @raise_budget_to(budget) }
+  fn count_requests(self) -> Size { @request_count }
+  fn awaited(self) -> List<Unit> { @awaited() }
+  fn value_of(self, unit: Unit) -> F64? { @value_of(unit) }
+  fn is_hit(self, unit: Unit) -> Bool { @is_hit(unit) }
+  fn whole_outcome(self) -> Outcome { @outcome() }
+}
+
+StratifiedSurvey is Modeled {
+  fn request(edit self) -> Unit? { @request() }
+  fn record(edit self, unit: Unit, value: F64) { @record(unit, value) }
+  fn correct(edit self, unit: Unit, value: F64) { @correct(unit, value) }
+  fn raise_budget_to(edit self, budget: Size) { @raise_budget_to(budget) }
+  fn count_requests(self) -> Size { @request_count() }
+  fn awaited(self) -> List<Unit> { @awaited() }
+  fn value_of(self, unit: Unit) -> F64? { @value_of(unit) }
+  fn is_hit(self, unit: Unit) -> Bool { @is_hit(unit) }
+  fn whole_outcome(self) -> Outcome { without_strata(@outcome()) }
+}
+
+fn whole_of(found: StratifiedEstimate) -> Estimate {
+  whole = found.whole
+  Estimate { total: whole.total, standard_error: whole.standard_error, clusters: found.clusters }
+}
+
+fn without_strata(outcome: StratifiedOutcome) -> Outcome {
+  match outcome {
+    :complete(found) => :complete(whole_of(found))
+    :incomplete(shortfall) => {
+      provisional = shortfall.provisional.map(whole_of)
+      :incomplete(Shortfall { unmeasured: shortfall.unmeasured, provisional })
+    }
+  }
+}
+
+// Takes a step in a survey and in its model, and expects them to agree afterward.
+fn take_step(edit survey: any Modeled, edit model: Model, step: Step) {
   awaited = model.awaited()
   match step {
     :request => match survey.request() {
@@ -129,6 +183,41 @@ fn take_step(edit survey: Survey, edit model: Model, step: Step) {
       expect model.may_request().is_empty()
     }
   }
+
+  expect survey.count_requests() == model.requested.size and survey.awaited() == model.awaited()
+  expect cells.all(cell => survey.value_of(cell) == model.value_of(cell))
+  expect cells.all(cell => survey.is_hit(cell) == model.is_hit(cell))
+  model.expect_outcome(survey.whole_outcome())
+}
+
+// The model allows the needed cells in any order, but strata mustn't change the order.
+fn take_step_in_both(
+  edit plain: Survey,
+  edit stratified: StratifiedSurvey,
+  edit model: Model,
+  step: Step,
+) {
+  var twin = copy model
+  take_step(edit plain, edit model, step)
+  take_step(edit stratified, edit twin, step)
+  expect twin == model
+}
+
+// Leaves out any starting cell that's repeated.
+fn Model.new(values: [Value; cell_count], given: [Int], spare_budget: Size) -> Model {
+  starting = Set.of(given).keys()
+  Model { values, starting, budget: starting.size + spare_budget }
+}
+
+const grid = Layout.grid(side, side)
+const halves = Strata.from_list(grid, 2, cells.map(cell => cell % side / 2))
+
+fn Model.plan(self) -> Plan { Plan { threshold: F64(threshold), budget: @budget } }
+
+fn Model.start_plain(self) -> Survey { Survey.from_sample(grid, @starting, @plan()) }
+
+fn Model.start_stratified(self) -> StratifiedSurvey {
+  StratifiedSurvey.from_sample(grid, halves, @starting, @plan())
 }
 
 test "a survey agrees with the model after every step" (
@@ -137,73 +226,9 @@ test "a survey agrees with the model after every step" (
   spare_budget: Cell,
   steps: List<Step>,
 ) {
-  var starting: List<Int> = [5, 15]
-  for cell in more_starting { starting.push_unique(cell) }
-  var model = Model { values, starting, budget: starting.size + spare_budget }
-  plan = Plan { threshold: F64(threshold), budget: model.budget }
-  var survey = Survey.from_sample(Layout.grid(side, side), starting, plan)
-  for step in steps {
-    take_step(edit survey, edit model, step)
-    expect survey.request_count == model.requested.size and survey.awaited() == model.awaited()
-    expect cells.all(cell => survey.value_of(cell) == model.value_of(cell))
-    expect cells.all(cell => survey.is_hit(cell) == model.is_hit(cell))
-    model.expect_outcome(survey.outcome())
-  }
-}
-
-// Takes the step that the model has just taken. `awaited` is what was out before it.
-fn follow_step(edit survey: StratifiedSurvey, model: Model, step: Step, awaited: [Int]) {
-  match step {
-    :request => {
-      expected = model.requested.get(survey.request_count())
-      expect survey.request() == expected
-    }
-    :answer(pick) => if not awaited.is_empty() {
-      follow_step(edit survey, model, :record(awaited[Int(pick) % awaited.size]), awaited)
-    }
-    :record(cell) => if awaited.has(cell) {
-      survey.record(cell, F64(model.values[cell]))
-    } else {
-      expect survey.record(cell, 9.0) fails :already_recorded(_) | :not_requested(_)
-    }
-    :correct(cell, value) => if model.measured.has(cell) {
-      survey.correct(cell, F64(value))
-    } else {
-      expect survey.correct(cell, F64(value)) fails CorrectionError.not_recorded(cell)
-    }
-    :raise_budget => survey.raise_budget_to(model.budget)
-    :run => survey.run(cell => F64(model.values[cell]))
-  }
-}
-
-fn whole_of(found: StratifiedEstimate) -> Estimate {
-  whole = found.whole
-  Estimate { total: whole.total, standard_error: whole.standard_error, clusters: found.clusters }
-}
-
-fn without_strata(outcome: StratifiedOutcome) -> Outcome {
-  match outcome {
-    :complete(found) => :complete(whole_of(found))
-    :incomplete(shortfall) => {
-      provisional = shortfall.provisional.map(whole_of)
-      :incomplete(Shortfall { unmeasured: shortfall.unmeasured, provisional })
-    }
-  }
-}
-
-fn take_step_in_both(
-  edit plain: Survey,
-  edit survey: StratifiedSurvey,
-  edit model: Model,
-  step: Step,
-) {
-  awaited = model.awaited()
-  take_step(edit plain, edit model, step)
-  follow_step(edit survey, model, step, awaited)
-  expect survey.request_count() == model.requested.size and survey.awaited() == model.awaited()
-  expect cells.all(cell => survey.value_of(cell) == model.value_of(cell))
-  expect cells.all(cell => survey.is_hit(cell) == model.is_hit(cell))
-  model.expect_outcome(without_strata(survey.outcome()))
+  var model = Model.new(values, [5, 15] + more_starting.map(cell => Int(cell)), spare_budget)
+  var survey = model.start_plain()
+  for step in steps { take_step(edit survey, edit model, step) }
 }
 
 test "a survey with strata agrees with the model after every step" (
@@ -212,15 +237,11 @@ test "a survey with strata agrees with the model after every step" (
   spare_budget: Cell,
   steps: List<Step>,
 ) {
-  var starting: List<Int> = [5, 15, 0, 2]
-  for cell in more_starting { starting.push_unique(cell) }
-  var model = Model { values, starting, budget: starting.size + spare_budget }
-  plan = Plan { threshold: F64(threshold), budget: model.budget }
-  grid = Layout.grid(side, side)
-  halves = Strata.from_list(grid, 2, cells.map(cell => cell % side / 2))
-  var plain = Survey.from_sample(grid, starting, plan)
-  var survey = StratifiedSurvey.from_sample(grid, halves, starting, plan)
-  for step in steps { take_step_in_both(edit plain, edit survey, edit model, step) }
+  var model = Model.new(values, [5, 15, 0, 2] + more_starting.map(cell => Int(cell)), spare_budget)
+  var plain = model.start_plain(), stratified = model.start_stratified()
+  for step in steps {
+    take_step_in_both(edit plain, edit stratified, edit model, step)
+  }
 }
 
 fn any_values(edit rng: random.Rng) -> [Value; cell_count] {
@@ -268,11 +289,7 @@ test "whatever the slips, putting them right gives the survey that had none" (
   starting: List<Int> = [rng.below(2), 12, 2 + rng.below(2), 15]
   values = any_values(edit rng)
   var model = Model { values: any_values(edit rng), starting, budget }
-  grid = Layout.grid(side, side)
-  halves = Strata.from_list(grid, 2, cells.map(cell => cell % side / 2))
-  plan = Plan { threshold: F64(threshold) }
-  var plain = Survey.from_sample(grid, starting, Plan { ..plan, budget })
-  var stratified = StratifiedSurvey.from_sample(grid, halves, starting, Plan { ..plan, budget })
+  var plain = model.start_plain(), stratified = model.start_stratified()
   for _ in 0..80 {
     take_step_in_both(edit plain, edit stratified, edit model, model.any_step(edit rng))
   }
@@ -281,11 +298,10 @@ test "whatever the slips, putting them right gives the survey that had none" (
     take_step_in_both(edit plain, edit stratified, edit model, step)
   }
 
-  var fresh = Survey.from_sample(grid, starting, plan)
+  no_slips = Model { values, starting, budget: cell_count }
+  var fresh = no_slips.start_plain(), fresh_stratified = no_slips.start_stratified()
   fresh.run(cell => F64(values[cell]))
-  expect plain.outcome() is :complete(_) and plain.outcome() == fresh.outcome()
-
-  var fresh_stratified = StratifiedSurvey.from_sample(grid, halves, starting, plan)
   fresh_stratified.run(cell => F64(values[cell]))
+  expect plain.outcome() is :complete(_) and plain.outcome() == fresh.outcome()
   expect stratified.outcome() == fresh_stratified.outcome()
 }
