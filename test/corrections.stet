@@ -35,16 +35,26 @@ fn check_vast_cut() {
   }
 }
 
-// A false hit has queued 5 million neighbors, and the budget has only let 8 of them be measured.
+// The budget limits the requests, but the result still lists every other neighbor of the hit.
+fn expect_long_reach_is_open(survey: Survey) {
+  :incomplete(shortfall) = survey.outcome() else panic("the patch should be open")
+  if survey.request_count != 10 { panic("the budget should be spent") }
+  if shortfall.unmeasured.size != 5_000_005 - 8 { panic("the list of neighbors is off") }
+}
+
+// A hit has queued 5 million neighbors, and the budget has only let 8 of them be measured.
 fn check_long_reach() {
+  began = Clock.monotonic()
   layout = Layout.line(100_000_000, reach: 5_000_000)
   var survey = Survey.from_sample(layout, [5, 99_000_000], Plan { threshold: 1.0, budget: 10 })
   survey.run(unit => if unit == 5 { 1.0 } else { 0.0 })
+  expect_long_reach_is_open(survey)
+  Console.print("a long reach: {survey.request_count} units in {Clock.monotonic() - began}")
+
   correct("a long reach", edit survey, 5, 0.0)
   expect_total(survey, 0.0)
   correct("a long reach", edit survey, 5, 1.0)
-  :incomplete(shortfall) = survey.outcome() else panic("the patch is open again")
-  if shortfall.unmeasured.size != 5_000_005 - 8 { panic("the list of neighbors is off") }
+  expect_long_reach_is_open(survey)
 }
 
 fn check_large_sample() {

@@ -14,20 +14,7 @@ fn check(name: Str, layout: Layout, sample_size: Size, true_total: F64, measure:
   if found.standard_error > 0.05 * true_total { panic("the standard error is too large") }
 }
 
-// The budget limits the requests, but the result still lists every neighbor of the hit.
-fn check_long_reach() {
-  began = Clock.monotonic()
-  layout = Layout.line(100_000_000, reach: 5_000_000)
-  var survey = Survey.from_sample(layout, [5, 99_000_000], Plan { threshold: 1.0, budget: 10 })
-  survey.run(unit => if unit == 5 { 1.0 } else { 0.0 })
-  :incomplete(shortfall) = survey.outcome() else panic("the patch is open")
-  Console.print("a long reach: {survey.request_count} units in {Clock.monotonic() - began}")
-  if survey.request_count != 10 { panic("the budget should be spent") }
-  if shortfall.unmeasured.size != 5_000_005 - 8 { panic("the list of neighbors is off") }
-}
-
 fn main() {
-  check_long_reach()
   check("one vast patch", Layout.grid(2000, 1000), 2, 2e6, _ => 1.0)
   check("a trillion records", Layout.line(1_000_000_000_000), 1_000_000, 5e9, unit => {
     if unit % 1000 < 5 { 1.0 } else { 0.0 }
