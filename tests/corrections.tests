@@ -1,4 +1,4 @@
-import patchy { CorrectionError, Estimate, Layout, Plan, RecordError, Survey, Unit }
+import patchy { CorrectionError, Estimate, Layout, Overflow, Plan, RecordError, Survey, Unit }
 import ./helpers { requests_of, zeros, zeros_but }
 
 const ten = Layout.line(10)
@@ -7,15 +7,15 @@ fn start_from(sample: [Unit], threshold: F64 = 1.0, budget: Size? = none) -> Sur
   Survey.from_sample(ten, sample, Plan { threshold, budget })
 }
 
-fn shown(found: Estimate) -> Text {
-  "{found.total.to_fixed(4)} ± {found.standard_error.to_fixed(4)}"
+fn shown(found: Estimate, places: Int = 4) -> Text {
+  "{found.total.to_fixed(places)} ± {found.standard_error.to_fixed(places)}"
 }
 
 fn result_of(survey: Survey) -> Text {
   match survey.outcome() {
     :complete(found) => shown(found)
     :incomplete(shortfall) => {
-      so_far = shortfall.provisional.map(shown) else "nothing"
+      so_far = shortfall.provisional.map(found => shown(found)) else "nothing"
       "needs {shortfall.unmeasured}, with {so_far} so far"
     }
   }
@@ -201,6 +201,55 @@ test "two slips in a row are corrected in either order, and put back in either o
   expect survey.value_of(4) == 0.0 and result_of(survey) == "0.0000 ± 0.0000"
   for unit in each([3, 4], [4, 3]) { survey.correct(unit, values[unit]) }
   expect result_of(survey) == "18.7500 ± 12.8087" and survey.request_count == 6
+}
+
+test "a unit that's cut off before it's requested loses its turn" {
+  var survey = start_from([2, 7])
+  expect survey.request() == 2 and survey.request() == 7
+  survey.record(2, 5.0)
+  survey.record(7, 3.0)
+  expect survey.outcome() is :incomplete(shortfall) and shortfall.unmeasured == [1, 3, 6, 8]
+
+  survey.correct(2, 0.0)
+  survey.correct(2, 5.0)
+  expect requests_of(edit survey, zeros) == [6, 8, 1, 3]
+  expect result_of(survey) == "40.0000 ± 8.9443"
+}
+
+test "a patch is cut at a corner, and joined by another way" {
+  grid = Layout.grid(4, 4, :sides_or_corners)
+  var survey = Survey.from_sample(grid, [0, 3], Plan { threshold: 1.0 })
+  _ = requests_of(edit survey, zeros_but([(0, 2.0), (5, 3.0), (10, 4.0)], count: 16))
+  expect result_of(survey) == "25.7143 ± 20.7315" and survey.request_count == 15
+
+  for (unit, value) in [(5, 0.0), (6, 1.0)] {
+    survey.correct(unit, value)
+    expect result_of(survey) == "16.0000 ± 14.9666" and survey.request_count == 15
+  }
+
+  survey.correct(1, 1.0)
+  expect clusters_of(survey) == [[0, 1, 6, 10], [3]]
+  expect result_of(survey) == "17.7778 ± 13.1844" and survey.request_count == 15
+}
+
+test "a correction cures an overflow" {
+  var survey = start_from([0, 3, 7])
+  expect requests_of(edit survey, zeros_but([(3, 1e308)])) == [0, 3, 7, 2, 4]
+  expect survey.outcome() fails Overflow {}
+  survey.correct(3, 6.0)
+  expect result_of(survey) == "20.0000 ± 16.7332"
+}
+
+test "a copy of a survey goes its own way, though the layout is shared" {
+  line = Layout.from_pairs(30_001, List.filled_by(30_000, unit => (unit, unit + 1)))
+  var original = Survey.from_sample(line, [0, 3, 7], Plan { threshold: 1.0 })
+  _ = requests_of(edit original, zeros_but([(3, 6.0), (4, 4.0)]))
+
+  var corrected = copy original
+  corrected.correct(4, 0.0)
+  expect corrected.outcome() is :complete(found) and shown(found, 2) == "60002.00 ± 59999.00"
+  expect original.value_of(4) == 4.0
+  expect original.outcome() is :complete(found) and shown(found, 2) == "50003.33 ± 49998.33"
 }
 
 test "each refusal's message names the unit" {

@@ -1,9 +1,9 @@
 import random
 import patchy {
-  BadRandomNumber, Figure, Layout, Overflow, Plan, PlanError, SampleSizeError, Strata, StrataError,
-  StratifiedEstimate, StratifiedShortfall, StratifiedSurvey, Survey, Unit,
+  BadRandomNumber, Figure, Layout, Overflow, Plan, PlanError, RecordError, SampleSizeError, Strata,
+  StrataError, StratifiedEstimate, StratifiedShortfall, StratifiedSurvey, Survey, Unit,
 }
-import ./helpers { requests_of }
+import ./helpers { requests_of, zeros_but }
 
 const ten = Layout.line(10)
 const plan = Plan { threshold: 1.0 }
@@ -73,6 +73,19 @@ test "a budget that ends at a boundary gives provisional figures, until it's rai
   expect survey.plan().budget == 7 and figures_of(finish(survey, across)) == across_figures
 }
 
+test "a measurement that isn't a number stops a run, and running again doesn't retry it" {
+  var survey = start_from([0, 3, 7, 9])
+  values = zeros_but([(3, F64.nan()), (4, 4.0)])
+  expect survey.run(unit => values[unit]) fails RecordError.not_finite(3)
+  expect requests_of(edit survey, values) == [7, 9]
+  expect requests_of(edit survey, values).is_empty() and survey.awaited() == [3]
+  expect survey.outcome() == :incomplete(StratifiedShortfall { unmeasured: [3], provisional: none })
+
+  survey.record(3, 6.0)
+  expect requests_of(edit survey, values) == [2, 4, 5]
+  expect figures_of(estimate_of(survey)) == across_figures
+}
+
 test "a correction joins two patches across a boundary" {
   var survey = start_from([0, 3, 5, 9])
   survey.run(unit => if unit == 3 { 6.0 } else if unit == 5 { 2.0 } else { 0.0 })
@@ -135,11 +148,30 @@ test "strata can be a habitat map" {
 
 const awkward: List<F64> = [3.0, 0.0, 3.0, 0.0, 1.0, 4.0, 0.0, 0.0]
 
-test "a negative variance gives a fallback, for the whole and each stratum separately" {
+const awkward_figures: List<Text> = [
+  "21.2500 ± 8.6783, a fallback",
+  "16.2500 ± 8.2348, a fallback",
+  "5.0000 ± 2.2361",
+]
+
+fn start_awkward() -> StratifiedSurvey {
   line = Layout.line(8)
   strata = Strata.from_ranges(line, [[(0, 4)], [(5, 7)]])
-  expect figures_of(finish(StratifiedSurvey.from_sample(line, strata, [0, 2, 5, 6], plan), awkward))
-    == ["21.2500 ± 8.6783, a fallback", "16.2500 ± 8.2348, a fallback", "5.0000 ± 2.2361"]
+  StratifiedSurvey.from_sample(line, strata, [0, 2, 5, 6], plan)
+}
+
+test "a negative variance gives a fallback, for the whole and each stratum separately" {
+  expect figures_of(finish(start_awkward(), awkward)) == awkward_figures
+}
+
+test "a fallback goes and comes back with a correction" {
+  var survey = start_awkward()
+  survey.run(unit => awkward[unit])
+  survey.correct(2, 0.0)
+  expect figures_of(estimate_of(survey))
+    == ["13.7500 ± 5.9424", "8.7500 ± 5.7282", "5.0000 ± 2.2361"]
+  survey.correct(2, 3.0)
+  expect figures_of(estimate_of(survey)) == awkward_figures
 }
 
 // The third stratum adds exactly 0 to the variance, so the whole's is still -4.6875.
