@@ -15,13 +15,6 @@ spec fn Survey.are_new_hits(
     and every unit: Unit { after.has(unit) == (before.has(unit) or patch.has(unit)) }
 }
 
-// Each unit is in the starting sample, or borders one that's ahead of it.
-spec fn Survey.is_trail(self, units: [Unit]) -> Bool {
-  every at, unit in units {
-    @starting_sample.has(unit) or any earlier in 0..at { @layout.borders(units[earlier], unit) }
-  }
-}
-
 spec fn Survey.has_hits_around(self, unit: Unit, counted: Set<Unit>) -> Bool {
   every other: Unit {
     if @is_hit(other) and @layout.borders(unit, other) { counted.has(other) }

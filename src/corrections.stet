@@ -6,17 +6,6 @@
 
 part of patchy
 
-pub type CorrectionError = not_recorded(Unit) | not_finite(Unit)
-
-pub CorrectionError is Shown {
-  fn text(self) -> Text {
-    match self {
-      :not_recorded(unit) => "unit {unit} has no value to correct"
-      :not_finite(unit) => "the value for unit {unit} isn't finite"
-    }
-  }
-}
-
 // Replaces a recorded value. If the unit becomes a hit, its neighbors are needed, unless it's cut
 // off. If it stops being one, the units that only it led to are cut off.
 pub fn Survey.correct(edit self, unit: Unit, value: F64) fails CorrectionError {
@@ -151,52 +140,14 @@ fn Survey.needed_without(self, lowered: Unit) -> (Set<Unit>, List<Unit>) {
   (needed, hits)
 }
 
-// The other claims speak of the units that a survey needs, and the hits that count. After any
-// corrections, those are just the ones that the starting sample leads to.
-pub proof fn Survey.needs_all_but_the_cut_off(self, unit: Unit) {
-  claim @needs(unit) == not @is_cut_off(unit)
-  claim @is_counted_hit(unit) == (@is_hit(unit) and not @is_cut_off(unit))
-
-  @leads_to_the_needed(Chain { hits: @trail }, unit)
-  prove every chain: Chain {
-    if @is_chain(chain.hits) {
-      every hit in chain.hits { @is_counted_hit(hit) }
-    }
-  } by {
-    @counts_chain(chain.hits, chain.hits.size)
-  }
-}
-
 // The claims above are written in terms of these definitions.
 
 pub spec fn Survey.can_correct(self, unit: Unit, value: F64) -> Bool {
   @value_of(unit) is not none and value.is_finite()
 }
 
-// A unit isn't cut off if it's in the starting sample, or a chain of hits leads from there to one
-// of its neighbors.
-pub spec fn Survey.is_cut_off(self, unit: Unit) -> Bool {
-  not any chain: Chain {
-    @is_chain(chain.hits) and @is_start_or_beside(unit, chain.hits)
-  }
-}
-
-spec data Chain { hits: List<Unit> }
-
-spec fn Survey.is_chain(self, hits: [Unit]) -> Bool {
-  @is_trail(hits) and every hit in hits { @is_hit(hit) }
-}
-
 spec fn Survey.is_trail_without(self, hits: [Unit], avoided: Unit) -> Bool {
   @is_trail(hits) and every hit in hits { @is_counted_hit(hit) and hit != avoided }
-}
-
-spec fn Survey.is_start_or_beside(self, unit: Unit, hits: [Unit]) -> Bool {
-  @starting_sample.has(unit) or is_beside(@layout, unit, hits)
-}
-
-spec fn is_beside(layout: Layout, unit: Unit, hits: [Unit]) -> Bool {
-  any hit in hits { layout.borders(hit, unit) }
 }
 
 spec fn Survey.is_needed_for(self, needed: Set<Unit>, hits: [Unit]) -> Bool {

@@ -27,22 +27,3 @@ proof fn Survey.trail_grows(self, hits: [Unit]) {
 
   claim @is_trail(@trail + hits)
 }
-
-// Every unit keeps its place and its status, and any new one is queued.
-spec fn only_queues(before: Map<Unit, Status>, after: Map<Unit, Status>) -> Bool {
-  after.size >= before.size
-    and (every at in 0..before.size { after.key_at(at) == before.key_at(at) })
-    and (every at in 0..after.size {
-      identical(after.value_at(at), if at < before.size { before.value_at(at) } else { :queued })
-    })
-    and every unit: Unit {
-      identical(
-        after.get(unit),
-        if after.has(unit) and not before.has(unit) {
-          some(Status.queued)
-        } else {
-          before.get(unit)
-        },
-      )
-    }
-}
