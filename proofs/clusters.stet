@@ -2,7 +2,7 @@
 
 part of patchy
 
-// The patch's units are different hits, which took what's counted from `before` to `after`.
+// The patch's units are different hits, which took what's clustered from `before` to `after`.
 spec fn Survey.are_new_hits(
   self,
   patch: [Unit],
@@ -15,25 +15,25 @@ spec fn Survey.are_new_hits(
     and every unit: Unit { after.has(unit) == (before.has(unit) or patch.has(unit)) }
 }
 
-spec fn Survey.has_hits_around(self, unit: Unit, counted: Set<Unit>) -> Bool {
+spec fn Survey.has_hits_around(self, unit: Unit, clustered: Set<Unit>) -> Bool {
   every other: Unit {
-    if @is_hit(other) and @layout.borders(unit, other) { counted.has(other) }
+    if @is_hit(other) and @layout.borders(unit, other) { clustered.has(other) }
   }
 }
 
-spec fn Survey.has_whole_patches(self, counted: Set<Unit>) -> Bool {
+spec fn Survey.has_whole_patches(self, clustered: Set<Unit>) -> Bool {
   every unit: Unit {
-    if counted.has(unit) and @is_hit(unit) { @has_hits_around(unit, counted) }
+    if clustered.has(unit) and @is_hit(unit) { @has_hits_around(unit, clustered) }
   }
 }
 
-// Counting the whole patches of the starting sample counts every hit of the trail. That's by
-// induction, since each is either a starting unit or borders a hit that's ahead of it.
-proof fn Survey.has_hits_of_trail(self, counted: Set<Unit>, place: Int) {
-  require place <= @trail.size
-  require @has_whole_patches(counted), every unit in @starting_sample { counted.has(unit) }
+// The whole patches of the starting sample take in every hit that counts. That's by induction,
+// since each is either a starting unit or borders a hit that's ahead of it.
+proof fn Survey.has_counted_hits(self, clustered: Set<Unit>, place: Int) {
+  require place <= @counted_hits.size
+  require @has_whole_patches(clustered), every unit in @starting_sample { clustered.has(unit) }
 
-  claim every at in 0..place { counted.has(@trail[at]) }
+  claim every at in 0..place { clustered.has(@counted_hits[at]) }
 
-  if place > 0 { @has_hits_of_trail(counted, place - 1) }
+  if place > 0 { @has_counted_hits(clustered, place - 1) }
 }

@@ -11,16 +11,16 @@ fn Survey.clusters(self) -> List<Cluster> {
   claim terminates
   claim never panics
 
-  var clusters = List<Cluster>(), counted = Set<Unit>()
+  var clusters = List<Cluster>(), clustered = Set<Unit>()
   for at, start in @starting_sample {
     invariant @may_count(clusters)
     invariant every cluster in clusters { @is_whole(cluster.units) and @has_its_total(cluster) }
-    invariant every unit: Unit { counted.has(unit) == is_counted(clusters, unit) }
-    invariant every unit in @starting_sample[..at] { counted.has(unit) }
-    invariant @has_whole_patches(counted)
+    invariant every unit: Unit { clustered.has(unit) == is_in_a_cluster(clusters, unit) }
+    invariant every unit in @starting_sample[..at] { clustered.has(unit) }
+    invariant @has_whole_patches(clustered)
 
-    if not counted.add(start) { continue }
-    units: List<Unit> = if @is_hit(start) { @patch_around(start, edit counted) } else { [start] }
+    if not clustered.add(start) { continue }
+    units: List<Unit> = if @is_hit(start) { @patch_around(start, edit clustered) } else { [start] }
     prove if @is_hit(start) {
       every unit in units { @is_counted_hit(unit) }
     } by {
@@ -32,35 +32,35 @@ fn Survey.clusters(self) -> List<Cluster> {
     clusters.push(Cluster { units, total: math.exact_sum(values) })
   }
 
-  proof @has_hits_of_trail(counted, @trail.size)
+  proof @has_counted_hits(clustered, @counted_hits.size)
   clusters
 }
 
-// Returns `start` and the hits that are connected to it, and adds those to `counted`.
-fn Survey.patch_around(self, start: Unit, edit counted: Set<Unit>) -> List<Unit> {
-  proved require counted.has(start) and @is_hit(start)
+// Returns `start` and the hits that are connected to it, and adds those to `clustered`.
+fn Survey.patch_around(self, start: Unit, edit clustered: Set<Unit>) -> List<Unit> {
+  proved require clustered.has(start) and @is_hit(start)
 
-  claim @are_new_hits(result, start, old counted, counted)
-  claim result.first() == start and is_connected(@layout, result)
-  claim every unit in result { @has_hits_around(unit, counted) }
+  claim @are_new_hits(result, start, old clustered, clustered)
+  claim result.first() == start and spreads_from_first(@layout, result)
+  claim every unit in result { @has_hits_around(unit, clustered) }
 
   var patch: List<Unit> = [start], explored = 0
   while explored < patch.size {
     decreases @layout.unit_count - explored
-    invariant @are_new_hits(patch, start, old counted, counted)
-    invariant patch.first() == start and is_connected(@layout, patch)
+    invariant @are_new_hits(patch, start, old clustered, clustered)
+    invariant patch.first() == start and spreads_from_first(@layout, patch)
     invariant explored <= patch.size
-      and every unit in patch[..explored] { @has_hits_around(unit, counted) }
+      and every unit in patch[..explored] { @has_hits_around(unit, clustered) }
 
     proof pigeonhole_in_range(patch, unit => unit, 0, @layout.unit_count)
     spec before = patch
     neighbors = @layout.neighbors(patch[explored])
     for at, neighbor in neighbors {
       invariant before.is_prefix_of(patch)
-      invariant every unit in before[..explored] { @has_hits_around(unit, counted) }
-      invariant every other in neighbors[..at] { not @is_hit(other) or counted.has(other) }
+      invariant every unit in before[..explored] { @has_hits_around(unit, clustered) }
+      invariant every other in neighbors[..at] { not @is_hit(other) or clustered.has(other) }
 
-      if @is_hit(neighbor) and counted.add(neighbor) { patch.push(neighbor) }
+      if @is_hit(neighbor) and clustered.add(neighbor) { patch.push(neighbor) }
     }
 
     explored += 1
@@ -76,12 +76,12 @@ fn Survey.patch_around(self, start: Unit, edit counted: Set<Unit>) -> List<Unit>
 pub spec fn Survey.are_the_clusters(self, clusters: [Cluster]) -> Bool {
   @may_count(clusters)
     and (every unit: Unit {
-      if @is_counted_hit(unit) or @starting_sample.has(unit) { is_counted(clusters, unit) }
+      if @is_counted_hit(unit) or @starting_sample.has(unit) { is_in_a_cluster(clusters, unit) }
     })
     and every cluster in clusters { @is_whole(cluster.units) and @has_its_total(cluster) }
 }
 
-spec fn is_counted(clusters: [Cluster], unit: Unit) -> Bool {
+spec fn is_in_a_cluster(clusters: [Cluster], unit: Unit) -> Bool {
   any cluster in clusters { cluster.units.has(unit) }
 }
 
@@ -94,7 +94,7 @@ pub spec fn Survey.is_whole(self, units: [Unit]) -> Bool {
 
 // The units are connected hits, and no other hit borders them.
 pub spec fn Survey.is_patch(self, units: [Unit]) -> Bool {
-  is_connected(@layout, units) and every unit in units {
+  spreads_from_first(@layout, units) and every unit in units {
     @is_hit(unit) and every other: Unit {
       if @is_hit(other) and @layout.borders(unit, other) { units.has(other) }
     }

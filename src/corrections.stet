@@ -27,7 +27,7 @@ pub fn Survey.correct(edit self, unit: Unit, value: F64) fails CorrectionError {
   if not value.is_finite() { fail :not_finite(unit) }
   if value == recorded { return }
 
-  if @is_hit(unit) and not (value >= @plan.threshold) and not @cut_off.has(unit) {
+  if @is_hit(unit) and not (value >= @plan.threshold) and not @cut_off_requests.has(unit) {
     @lower_from_hit(unit, value)
   } else {
     @set_value(unit, value)
@@ -50,8 +50,8 @@ fn Survey.lower_from_hit(edit self, unit: Unit, value: F64) {
 
   @statuses[unit] = :measured(value)
   keep_queued(edit @statuses, needed, proof_only(max(@request_count, @starting_sample.size)))
-  @cut_off = Set.of(@statuses.keys().filter(other => not needed.has(other)))
-  @trail = proof_only(hits)
+  @cut_off_requests = Set.of(@statuses.keys().filter(other => not needed.has(other)))
+  @counted_hits = proof_only(hits)
   prove every other: Unit { hits.has(other) == @is_counted_hit(other) }
   prove every other: Unit {
     if needed.has(other) { @statuses.has(other) }
@@ -97,7 +97,7 @@ fn keep_queued(edit statuses: Map<Unit, Status>, needed: Set<Unit>, settled: Pro
 // The units that the starting sample would lead to if `lowered` weren't a hit, and the hits among
 // them.
 fn Survey.needed_without(self, lowered: Unit) -> (Set<Unit>, List<Unit>) {
-  claim @is_trail_without(result.1, lowered) and @is_needed_for(result.0, result.1)
+  claim @is_chain_without(result.1, lowered) and @is_needed_for(result.0, result.1)
   claim every unit: Unit {
     result.1.has(unit) == (result.0.has(unit) and @is_hit(unit) and unit != lowered)
   }
@@ -110,7 +110,7 @@ fn Survey.needed_without(self, lowered: Unit) -> (Set<Unit>, List<Unit>) {
   var hits = @starting_sample.filter(unit => unit != lowered and @is_hit(unit)), explored = 0
   while explored < hits.size {
     decreases @layout.unit_count - explored
-    invariant explored <= hits.size and has_no_repeats(hits) and @is_trail_without(hits, lowered)
+    invariant explored <= hits.size and has_no_repeats(hits) and @is_chain_without(hits, lowered)
     invariant @is_needed_for(needed, hits[..explored])
     invariant every unit: Unit {
       hits.has(unit) == (needed.has(unit) and @is_hit(unit) and unit != lowered)
@@ -122,7 +122,7 @@ fn Survey.needed_without(self, lowered: Unit) -> (Set<Unit>, List<Unit>) {
     neighbors = @layout.neighbors(hits[explored])
     for at, neighbor in neighbors {
       invariant before.is_prefix_of(hits)
-      invariant has_no_repeats(hits) and @is_trail_without(hits, lowered)
+      invariant has_no_repeats(hits) and @is_chain_without(hits, lowered)
       invariant every unit: Unit {
         hits.has(unit) == (needed.has(unit) and @is_hit(unit) and unit != lowered)
       }
@@ -146,8 +146,9 @@ pub spec fn Survey.can_correct(self, unit: Unit, value: F64) -> Bool {
   @value_of(unit) is not none and value.is_finite()
 }
 
-spec fn Survey.is_trail_without(self, hits: [Unit], avoided: Unit) -> Bool {
-  @is_trail(hits) and every hit in hits { @is_counted_hit(hit) and hit != avoided }
+// The units are a chain of hits that count, which doesn't go through `avoided`.
+spec fn Survey.is_chain_without(self, hits: [Unit], avoided: Unit) -> Bool {
+  @spreads_from_sample(hits) and every hit in hits { @is_counted_hit(hit) and hit != avoided }
 }
 
 spec fn Survey.is_needed_for(self, needed: Set<Unit>, hits: [Unit]) -> Bool {

@@ -1,4 +1,8 @@
-// Following a find. When a unit that's needed turns out to be a hit, its neighbors are needed too.
+// Following a find.
+//
+// A unit is *needed* if it's a starting unit, or a chain of hits leads from the starting sample to
+// one of its neighbors. Every other unit is *cut off*, whether or not it was ever requested. A hit
+// *counts* if it's needed, and only a correction can leave one that doesn't.
 //
 // Three functions walk from hit to hit. They're separate because each covers different ground, and
 // marks what it has seen in a different place:
@@ -25,27 +29,27 @@ fn Survey.set_value(edit self, unit: Unit, value: F64) {
   spec before = self
   was_hit = @is_hit(unit)
   @statuses[unit] = :measured(value)
-  @out.swap_remove(unit)
-  if was_hit or not (value >= @plan.threshold) or @cut_off.has(unit) { return }
+  @awaited_turns.swap_remove(unit)
+  if was_hit or not (value >= @plan.threshold) or @cut_off_requests.has(unit) { return }
 
-  hits = follow(unit, @layout, @plan.threshold, edit @statuses, edit @cut_off)
-  proof before.trail_grows(hits)
-  @trail = proof_only(@trail + hits)
+  hits = follow(unit, @layout, @plan.threshold, edit @statuses, edit @cut_off_requests)
+  proof before.spreads_further(hits)
+  @counted_hits = proof_only(@counted_hits + hits)
   proof pigeonhole_in_range(@statuses.keys(), needed => needed, 0, @layout.unit_count)
 }
 
-// Queues a hit's new neighbors. Any that were cut off count again, and the hits among those are
-// followed in turn. Returns the hits that it followed.
+// Queues a hit's new neighbors. Any that were requested and then cut off are needed again, and the
+// hits among those are followed in turn. Returns the hits that it followed.
 fn follow(
   hit: Unit,
   layout: Layout,
   threshold: F64,
   edit statuses: Map<Unit, Status>,
-  edit cut_off: Set<Unit>,
+  edit cut_off_requests: Set<Unit>,
 ) -> List<Unit> {
   proved require layout.has(hit)
 
-  claim result.first() == hit and is_connected(layout, result)
+  claim result.first() == hit and spreads_from_first(layout, result)
   claim every unit in result { layout.has(unit) }
   claim only_queues(old statuses, statuses)
   claim every unit: Unit {
@@ -53,14 +57,15 @@ fn follow(
   }
 
   claim every unit: Unit {
-    cut_off.has(unit) == ((old cut_off).has(unit) and not is_beside(layout, unit, result))
+    cut_off_requests.has(unit)
+      == ((old cut_off_requests).has(unit) and not is_beside(layout, unit, result))
   }
 
   claim every unit: Unit {
     result.has(unit)
       == (unit == hit
-        or ((old cut_off).has(unit)
-          and not cut_off.has(unit)
+        or ((old cut_off_requests).has(unit)
+          and not cut_off_requests.has(unit)
           and meets(old statuses, unit, threshold)))
   }
 
@@ -69,10 +74,10 @@ fn follow(
 
   var hits: List<Unit> = [hit], explored = 0
   while explored < hits.size {
-    decreases cut_off.size + hits.size - explored
+    decreases cut_off_requests.size + hits.size - explored
 
     // The claims above hold of the hits so far, and of the neighbors of those that were explored.
-    invariant explored <= hits.size and hits.first() == hit and is_connected(layout, hits)
+    invariant explored <= hits.size and hits.first() == hit and spreads_from_first(layout, hits)
     invariant every unit in hits { layout.has(unit) }
     invariant only_queues(old statuses, statuses)
     invariant every unit: Unit {
@@ -80,47 +85,47 @@ fn follow(
     }
 
     invariant every unit: Unit {
-      cut_off.has(unit)
-        == ((old cut_off).has(unit) and not is_beside(layout, unit, hits[..explored]))
+      cut_off_requests.has(unit)
+        == ((old cut_off_requests).has(unit) and not is_beside(layout, unit, hits[..explored]))
     }
 
     invariant every unit: Unit {
       hits.has(unit)
         == (unit == hit
-          or ((old cut_off).has(unit)
-            and not cut_off.has(unit)
+          or ((old cut_off_requests).has(unit)
+            and not cut_off_requests.has(unit)
             and meets(old statuses, unit, threshold)))
     }
 
     neighbors = layout.neighbors(hits[explored])
     enqueue(edit statuses, neighbors)
-    hits.append(take_back(edit cut_off, neighbors, statuses, threshold))
+    hits.append(take_back(edit cut_off_requests, neighbors, statuses, threshold))
     explored += 1
   }
 
   hits
 }
 
-// Takes these units out of those that are cut off, and returns any hits that it took.
+// Takes these units out of the requests that are cut off, and returns any hits that it took.
 fn take_back(
-  edit cut_off: Set<Unit>,
+  edit cut_off_requests: Set<Unit>,
   units: [Unit],
   statuses: Map<Unit, Status>,
   threshold: F64,
 ) -> List<Unit> {
-  claim cut_off.size + result.size <= old cut_off.size
+  claim cut_off_requests.size + result.size <= old cut_off_requests.size
   claim every unit: Unit {
-    cut_off.has(unit) == ((old cut_off).has(unit) and not units.has(unit))
+    cut_off_requests.has(unit) == ((old cut_off_requests).has(unit) and not units.has(unit))
   }
 
   claim every unit: Unit {
     result.has(unit)
-      == ((old cut_off).has(unit) and units.has(unit) and meets(statuses, unit, threshold))
+      == ((old cut_off_requests).has(unit) and units.has(unit) and meets(statuses, unit, threshold))
   }
 
   var hits = List<Unit>()
   for unit in units {
-    if cut_off.swap_remove(unit) and meets(statuses, unit, threshold) { hits.push(unit) }
+    if cut_off_requests.swap_remove(unit) and meets(statuses, unit, threshold) { hits.push(unit) }
   }
 
   hits
@@ -148,9 +153,9 @@ pub proof fn Survey.needs_all_but_the_cut_off(self, unit: Unit) {
   claim @needs(unit) == not @is_cut_off(unit)
   claim @is_counted_hit(unit) == (@is_hit(unit) and not @is_cut_off(unit))
 
-  @leads_to_the_needed(Chain { hits: @trail }, unit)
+  @leads_to_the_needed(Chain { hits: @counted_hits }, unit)
   prove every chain: Chain {
-    if @is_chain(chain.hits) {
+    if @is_chain_of_hits(chain.hits) {
       every hit in chain.hits { @is_counted_hit(hit) }
     }
   } by {
@@ -167,31 +172,35 @@ pub spec fn Survey.needs(self, unit: Unit) -> Bool {
 }
 
 pub spec fn Survey.is_counted_hit(self, unit: Unit) -> Bool {
-  @is_hit(unit) and not @cut_off.has(unit)
+  @is_hit(unit) and not @cut_off_requests.has(unit)
 }
 
 // A unit isn't cut off if it's in the starting sample, or a chain of hits leads from there to one
 // of its neighbors.
 pub spec fn Survey.is_cut_off(self, unit: Unit) -> Bool {
   not any chain: Chain {
-    @is_chain(chain.hits) and @is_start_or_beside(unit, chain.hits)
+    @is_chain_of_hits(chain.hits) and @is_start_or_beside(unit, chain.hits)
   }
 }
 
+// `any hits: List<Unit>` would only cover lists that fit in a machine, and `counted_hits` has no
+// such limit. Nor does a list in a spec type.
 spec data Chain { hits: List<Unit> }
 
-spec fn Survey.is_chain(self, hits: [Unit]) -> Bool {
-  @is_trail(hits) and every hit in hits { @is_hit(hit) }
+// The units spread from the starting sample, and are all hits.
+spec fn Survey.is_chain_of_hits(self, hits: [Unit]) -> Bool {
+  @spreads_from_sample(hits) and every hit in hits { @is_hit(hit) }
 }
 
 // Each unit is in the starting sample, or borders one that's ahead of it.
-spec fn Survey.is_trail(self, units: [Unit]) -> Bool {
+spec fn Survey.spreads_from_sample(self, units: [Unit]) -> Bool {
   every at, unit in units {
     @starting_sample.has(unit) or any earlier in 0..at { @layout.borders(units[earlier], unit) }
   }
 }
 
-spec fn is_connected(layout: Layout, units: [Unit]) -> Bool {
+// Each unit but the first borders one that's ahead of it, so they're all connected.
+spec fn spreads_from_first(layout: Layout, units: [Unit]) -> Bool {
   every at in 1..units.size {
     any earlier in 0..at { layout.borders(units[earlier], units[at]) }
   }

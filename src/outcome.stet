@@ -43,7 +43,7 @@ pub fn Survey.outcome(self) -> Outcome fails Overflow {
 }
 
 fn Survey.unmeasured(self) -> List<Unit> {
-  @statuses.keys().filter(unit => @value_of(unit) is none and not @cut_off.has(unit))
+  @statuses.keys().filter(unit => @value_of(unit) is none and not @cut_off_requests.has(unit))
 }
 
 fn Survey.is_starting_sample_measured(self) -> Bool {

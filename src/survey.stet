@@ -2,7 +2,8 @@
 
 part of patchy
 
-// How far a unit that the survey needs has got.
+// How far a unit's measuring has got. A queued unit is always needed, but one that's awaited or
+// measured may have been cut off since it was requested.
 type Status = queued | awaited | measured(F64)
 
 pub type Survey {
@@ -14,20 +15,21 @@ pub type Survey {
   // Each unit that's needed or was requested, in the order that it's requested.
   statuses: Map<Unit, Status>,
 
-  // The units that are awaited, each with the number of requests that came before its own.
-  out: Map<Unit, Size> = Map(),
+  // The units that are awaited, each with the number of requests that came before its own. This
+  // repeats what `statuses` says, so that `awaited` doesn't have to look through every unit.
+  awaited_turns: Map<Unit, Size> = Map(),
 
-  // The units that were requested, but that a correction has cut off from the starting sample.
-  cut_off: Set<Unit> = Set(),
+  // The units that were requested, and are now cut off. Any other that's cut off has no status.
+  cut_off_requests: Set<Unit> = Set(),
 
   // The hits that count, in an order that shows how the starting sample leads to each.
-  trail: ProofOnly<List<Unit>> = proof_only([]),
+  counted_hits: ProofOnly<List<Unit>> = proof_only([]),
 }
   claim @request_count <= @statuses.size <= @layout.unit_count
   claim every at in 0..@statuses.size {
     (@statuses.value_at(at) is :queued) == (at >= @request_count)
   }
-  claim every unit: Unit { @out.has(unit) == @is_awaited(unit) }
+  claim every unit: Unit { @awaited_turns.has(unit) == @is_awaited(unit) }
   claim if @plan.budget is some(budget) {
     @request_count <= budget and @starting_sample.size <= budget
   }
@@ -36,17 +38,18 @@ pub type Survey {
   // other was requested before a correction cut it off.
   claim every at, unit in @starting_sample { @statuses.position(unit) == at }
   claim every unit: Unit {
-    @needs(unit) == (@statuses.has(unit) and not @cut_off.has(unit))
+    @needs(unit) == (@statuses.has(unit) and not @cut_off_requests.has(unit))
   }
   claim every unit: Unit {
     if @statuses.has(unit) { @layout.has(unit) }
   }
   claim every unit: Unit {
-    if @cut_off.has(unit) { @was_requested(unit) }
+    if @cut_off_requests.has(unit) { @was_requested(unit) }
   }
 
   // Every hit that counts leads back to a starting unit.
-  claim @is_trail(@trail) and every unit: Unit { @trail.has(unit) == @is_counted_hit(unit) }
+  claim @spreads_from_sample(@counted_hits)
+    and every unit: Unit { @counted_hits.has(unit) == @is_counted_hit(unit) }
 
   // A request is never forgotten, and the survey keeps to the terms that it was given.
   claim every pub method {
@@ -157,7 +160,7 @@ pub fn Survey.request(edit self) -> Unit? {
   if @request_count == @statuses.size or @plan.budget == @request_count { return none }
   unit = @statuses.key_at(@request_count)
   @statuses[unit] = :awaited
-  @out[unit] = @request_count
+  @awaited_turns[unit] = @request_count
   @request_count += 1
   unit
 }
@@ -225,7 +228,7 @@ pub fn Survey.raise_budget_to(edit self, budget: Size?) {
 pub fn Survey.awaited(self) -> List<Unit> {
   claim has_no_repeats(result) and every unit: Unit { result.has(unit) == @is_awaited(unit) }
 
-  var entries = @out.entry_list()
+  var entries = @awaited_turns.entry_list()
   entries.sort_by_int(entry => entry.value)
   entries.map(entry => entry.key)
 }
