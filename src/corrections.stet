@@ -27,7 +27,7 @@ pub fn Survey.correct(edit self, unit: Unit, value: F64) fails CorrectionError {
   if not value.is_finite() { fail :not_finite(unit) }
   if value == recorded { return }
 
-  if @is_hit(unit) and not (value >= @plan.threshold) and not @cut_off_requests.has(unit) {
+  if @is_hit(unit) and not meets(value, @plan.threshold) and not @cut_off_requests.has(unit) {
     @lower_from_hit(unit, value)
   } else {
     @set_value(unit, value)

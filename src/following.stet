@@ -30,7 +30,7 @@ fn Survey.set_value(edit self, unit: Unit, value: F64) {
   was_hit = @is_hit(unit)
   @statuses[unit] = :measured(value)
   @awaited_turns.swap_remove(unit)
-  if was_hit or not (value >= @plan.threshold) or @cut_off_requests.has(unit) { return }
+  if was_hit or not meets(value, @plan.threshold) or @cut_off_requests.has(unit) { return }
 
   hits = follow(unit, @layout, @plan.threshold, edit @statuses, edit @cut_off_requests)
   proof before.spreads_further(hits)
@@ -66,7 +66,7 @@ fn follow(
       == (unit == hit
         or ((old cut_off_requests).has(unit)
           and not cut_off_requests.has(unit)
-          and meets(old statuses, unit, threshold)))
+          and is_hit_in(old statuses, unit, threshold)))
   }
 
   claim terminates
@@ -94,7 +94,7 @@ fn follow(
         == (unit == hit
           or ((old cut_off_requests).has(unit)
             and not cut_off_requests.has(unit)
-            and meets(old statuses, unit, threshold)))
+            and is_hit_in(old statuses, unit, threshold)))
     }
 
     neighbors = layout.neighbors(hits[explored])
@@ -120,19 +120,19 @@ fn take_back(
 
   claim every unit: Unit {
     result.has(unit)
-      == ((old cut_off_requests).has(unit) and units.has(unit) and meets(statuses, unit, threshold))
+      == ((old cut_off_requests).has(unit)
+        and units.has(unit)
+        and is_hit_in(statuses, unit, threshold))
   }
 
   var hits = List<Unit>()
   for unit in units {
-    if cut_off_requests.swap_remove(unit) and meets(statuses, unit, threshold) { hits.push(unit) }
+    if cut_off_requests.swap_remove(unit) and is_hit_in(statuses, unit, threshold) {
+      hits.push(unit)
+    }
   }
 
   hits
-}
-
-fn meets(statuses: Map<Unit, Status>, unit: Unit, threshold: F64) -> Bool {
-  statuses.get(unit) is some(:measured(value)) and value >= threshold
 }
 
 // Queues the units that are new, behind those that are already known.
