@@ -25,21 +25,37 @@ pub fn Survey.outcome(self) -> Outcome fails Overflow {
   claim (succeeds and result is :incomplete(_))
     == any unit: Unit { @needs(unit) and @value_of(unit) is none }
 
-  unmeasured = @unmeasured()
-  if not @is_starting_sample_measured() {
-    return :incomplete(Shortfall { unmeasured, provisional: none })
-  }
+  findings = @findings(clusters => {
+    estimate.from_clusters(clusters, @layout.unit_count, @starting_sample.size)
+  })
 
-  clusters = @clusters()
-  found = estimate.from_clusters(clusters, @layout.unit_count, @starting_sample.size) catch e {
+  match take findings {
+    :complete(found) => :complete(found)
+    :incomplete(unmeasured, provisional) => :incomplete(Shortfall { unmeasured, provisional })
+  }
+}
+
+// An outcome with either kind of estimate. Each kind of survey gives it a public type of its own.
+type Findings<Found: Owned> =
+  | complete(Found)
+  | incomplete(unmeasured: List<Unit>, provisional: Found?)
+
+// Chooses between a complete result, a provisional one, and an overflow.
+fn Survey.findings<Found: Owned>(
+  self,
+  estimate_from: fn(take List<Cluster>) -> Found fails Overflow,
+) -> Findings<Found> fails Overflow {
+  unmeasured = @unmeasured()
+  if not @is_starting_sample_measured() { return :incomplete(unmeasured, provisional: none) }
+
+  found = estimate_from(@clusters()) catch e {
     if unmeasured.is_empty() { fail e }
 
     // The final figures may still fit, since a patch's weight falls as more of it is found.
-    return :incomplete(Shortfall { unmeasured, provisional: none })
+    return :incomplete(unmeasured, provisional: none)
   }
 
-  if unmeasured.is_empty() { return :complete(found) }
-  :incomplete(Shortfall { unmeasured, provisional: found })
+  if unmeasured.is_empty() { :complete(found) } else { :incomplete(unmeasured, provisional: found) }
 }
 
 fn Survey.unmeasured(self) -> List<Unit> {

@@ -287,27 +287,30 @@ pub fn StratifiedSurvey.outcome(self) -> StratifiedOutcome fails Overflow {
   claim (succeeds and result is :incomplete(_))
     == any unit: Unit { @survey.needs(unit) and @value_of(unit) is none }
 
-  unmeasured = @survey.unmeasured()
-  if not @survey.is_starting_sample_measured() {
-    return :incomplete(StratifiedShortfall { unmeasured, provisional: none })
+  findings = @survey.findings(clusters => {
+    parts = @parts_of_each(clusters)
+    estimate.from_parts(clusters, parts, @strata.sizes, @sample_sizes)
+  })
+
+  match take findings {
+    :complete(found) => :complete(found)
+    :incomplete(unmeasured, provisional) =>
+      :incomplete(StratifiedShortfall { unmeasured, provisional })
   }
+}
 
-  clusters = @survey.clusters()
+fn StratifiedSurvey.parts_of_each(self, clusters: [Cluster]) -> List<List<estimate.Part>> {
+  proved require @survey.are_the_clusters(clusters)
 
-  // With very many ranges, finding a unit's stratum mostly waits for memory. In a loop of their own
-  // the searches overlap, which makes a survey up to three times as fast.
   starting_strata = clusters.map(cluster => @strata.stratum_of(cluster.units[0]))
-  parts = List.filled_by(clusters.size, at => @parts_of(clusters[at], starting_strata[at]))
-  found = estimate.from_parts(clusters, parts, @strata.sizes, @sample_sizes) catch e {
-    if unmeasured.is_empty() { fail e }
-    return :incomplete(StratifiedShortfall { unmeasured, provisional: none })
-  }
-
-  if unmeasured.is_empty() { return :complete(found) }
-  :incomplete(StratifiedShortfall { unmeasured, provisional: found })
+  List.filled_by(clusters.size, at => @parts_of(clusters[at], starting_strata[at]))
 }
 
 // Splits a cluster at the boundaries, and gives the parts in the order of their strata.
+//
+// It's given the first unit's stratum only for speed. With very many ranges, a search for a stratum
+// mostly waits for memory, and most clusters have just that unit. In the caller's short loop the
+// searches overlap, which makes a survey up to three times as fast.
 fn StratifiedSurvey.parts_of(
   self,
   cluster: Cluster,
