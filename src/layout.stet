@@ -3,6 +3,8 @@
 // Being neighbors is always mutual. The estimate depends on that, since it supposes that hitting
 // any unit of a patch uncovers all of it.
 
+import ./sharing { Held, most_pairs_to_copy }
+
 // Units are numbered from 0.
 pub type Unit = Int
 
@@ -10,21 +12,16 @@ pub type Unit = Int
 pub type Contact = sides | sides_or_corners
 
 // Lines and grids work out their neighbors when asked, so their size costs no memory.
-//
-// Each survey gets a copy of its layout, so links are frozen, and the copies share them. But a
-// user's constant can't hold a Frozen, so links that are few enough to copy are packed instead.
-type Shape = line(reach: Size) | grid(Grid) | linked(Frozen<Map<Unit, Set<Unit>>>) | packed(Packed)
+type Shape = line(reach: Size) | grid(Grid) | paired(Held<PairList, Map<Unit, Set<Unit>>>)
 
 type Grid { columns: Size, rows: Size, contact: Contact }
 
-// A pair is two links. This many are enough for a grid of 100 by 100, and take about 15 us to copy.
-const most_packed_links = 40_000
-
-// Each link is a unit and one of its neighbors. One list is far quicker to copy than many sets.
-type Packed { links: List<(Unit, Unit)> }
-  claim @links.size <= most_packed_links
-  claim every j in 0..@links.size {
-    every i in 0..j { @links[i].0 <= @links[j].0 }
+// Has each pair both ways round, in the order of their first units. One list is far quicker to copy
+// than a set of neighbors for each unit, though it's slower to search.
+type PairList { both_ways: List<(Unit, Unit)> }
+  claim @both_ways.size <= 2 * most_pairs_to_copy
+  claim every j in 0..@both_ways.size {
+    every i in 0..j { @both_ways[i].0 <= @both_ways[j].0 }
   }
 
 pub type Layout { pub readonly unit_count: Size, shape: Shape }
@@ -92,11 +89,11 @@ pub fn Layout.from_pairs(unit_count: Size, pairs: [(Unit, Unit)]) -> Layout fail
     }
   }
 
-  var links = Map<Unit, Set<Unit>>()
+  var by_unit = Map<Unit, Set<Unit>>()
   for at, (a, b) in pairs {
     invariant every unit: Unit {
       every other: Unit {
-        (links.get(unit) is some(others) and others.has(other))
+        (by_unit.get(unit) is some(others) and others.has(other))
           == are_paired(pairs[..at], unit, other)
       }
     }
@@ -104,47 +101,51 @@ pub fn Layout.from_pairs(unit_count: Size, pairs: [(Unit, Unit)]) -> Layout fail
     if not (0 <= a < unit_count) { fail :no_such_unit(a) }
     if not (0 <= b < unit_count) { fail :no_such_unit(b) }
     if a == b { continue }
-    links.get_or_insert(a, Set()).add(b)
-    links.get_or_insert(b, Set()).add(a)
+    by_unit.get_or_insert(a, Set()).add(b)
+    by_unit.get_or_insert(b, Set()).add(a)
   }
 
-  if Packed.of(links) is some(packed) { return Layout { unit_count, shape: :packed(packed) } }
-  Layout { unit_count, shape: :linked(Frozen.of(links)) }
+  if PairList.of(by_unit) is some(list) {
+    return Layout { unit_count, shape: :paired(:copied(list)) }
+  }
+
+  Layout { unit_count, shape: :paired(:shared(Frozen.of(by_unit))) }
 }
 
-// Returns none if there are too many links.
-fn Packed.of(by_unit: Map<Unit, Set<Unit>>) -> Packed? {
-  claim if result is some(packed) {
+// Returns none if there are too many pairs to copy.
+fn PairList.of(by_unit: Map<Unit, Set<Unit>>) -> PairList? {
+  claim if result is some(list) {
     every unit: Unit {
       every other: Unit {
-        packed.links.has((unit, other)) == (by_unit.get(unit) is some(others) and others.has(other))
+        list.both_ways.has((unit, other))
+          == (by_unit.get(unit) is some(others) and others.has(other))
       }
     }
   }
 
-  var links = List<(Unit, Unit)>()
+  var both_ways = List<(Unit, Unit)>()
   for unit, others in by_unit {
     invariant every a: Unit {
       every b: Unit {
-        links.has((a, b)) == (not _rest.has(a) and by_unit.get(a) is some(own) and own.has(b))
+        both_ways.has((a, b)) == (not _rest.has(a) and by_unit.get(a) is some(own) and own.has(b))
       }
     }
 
-    if links.size + others.size > most_packed_links { return none }
-    links.append(others.map(other => (unit, other)))
+    if both_ways.size + others.size > 2 * most_pairs_to_copy { return none }
+    both_ways.append(others.map(other => (unit, other)))
   }
 
-  // The sort is stable, so a unit's neighbors are requested in the same order either way.
-  links.sort_by_int(link => link.0)
-  Packed { links }
+  // The sort is stable, so a unit's neighbors are requested in the same order, copied or shared.
+  both_ways.sort_by_int(pair => pair.0)
+  PairList { both_ways }
 }
 
-fn Packed.neighbors(self, unit: Unit) -> List<Unit> {
-  claim every other: Unit { result.has(other) == @links.has((unit, other)) }
+fn PairList.neighbors(self, unit: Unit) -> List<Unit> {
+  claim every other: Unit { result.has(other) == @both_ways.has((unit, other)) }
 
-  first = @links.partition_point(link => link.0 < unit)
-  end = @links.partition_point(link => link.0 <= unit)
-  @links[first..end].map(link => link.1)
+  first = @both_ways.partition_point(pair => pair.0 < unit)
+  end = @both_ways.partition_point(pair => pair.0 <= unit)
+  @both_ways[first..end].map(pair => pair.1)
 }
 
 // Any layout, from a list of neighbors for each unit. A neighbor that doesn't list the unit back is
@@ -204,8 +205,8 @@ pub fn Layout.neighbors(self, unit: Unit) -> List<Unit> {
       found
     }
     :grid(grid) => grid.neighbors(unit)
-    :linked(links) => if links.get(unit) is some(others) { others.keys() } else { [] }
-    :packed(packed) => packed.neighbors(unit)
+    :paired(:shared(by_unit)) => if by_unit.get(unit) is some(others) { others.keys() } else { [] }
+    :paired(:copied(list)) => list.neighbors(unit)
   }
 }
 
@@ -243,8 +244,8 @@ pub spec fn Layout.borders(self, unit: Unit, other: Unit) -> Bool {
   match @shape {
     :line(reach) => 0 <= other < @unit_count and 1 <= (other - unit).abs() <= reach
     :grid(grid) => grid.borders(unit, other)
-    :linked(links) => links.get(unit) is some(others) and others.has(other)
-    :packed(packed) => packed.links.has((unit, other))
+    :paired(:shared(by_unit)) => by_unit.get(unit) is some(others) and others.has(other)
+    :paired(:copied(list)) => list.both_ways.has((unit, other))
   }
 }
 

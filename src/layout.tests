@@ -49,11 +49,11 @@ test "a neighbor has to exist" {
 }
 
 // A hub is paired with each other unit, from the last down.
-test "neighbors come in the order of their pairs, whether or not the links are packed" {
-  count = Size(most_packed_links / 2 + each(0, 1))
+test "neighbors come in the order of their pairs, whether those are copied or shared" {
+  count = Size(most_pairs_to_copy + each(0, 1))
   spokes = List.filled_by(count, at => count - at)
   layout = Layout.from_pairs(count + 2, spokes.map(spoke => (0, spoke)))
-  expect (layout.shape is :packed(_)) == (2 * count <= most_packed_links)
+  expect (layout.shape is :paired(:copied(_))) == (count <= most_pairs_to_copy)
   expect layout.neighbors(0) == spokes and layout.neighbors(count + 1).is_empty()
   expect spokes.all(spoke => layout.neighbors(spoke) == [0])
 }

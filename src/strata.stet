@@ -3,6 +3,7 @@
 part proofs/runs
 
 import ./layout { Layout, Unit }
+import ./sharing { Held, most_ranges_to_copy }
 
 // Strata are numbered from 0.
 pub type Stratum = Int
@@ -13,27 +14,22 @@ type Span { first: Unit, end: Size, stratum: Stratum }
 // A span, and how many of its stratum's units come before it.
 type Run { span: Span, rank: Size }
 
+// The public fields repeat the index's, since a caller can't read a field from inside `held`. The
+// index needs its own, which are running totals while it's built.
 pub type Strata {
   pub readonly unit_count: Size,
   pub readonly sizes: List<Size>,  // How many units each stratum has.
-  index: HeldIndex,
+  held: Held<Index, Index>,
 }
-  claim @unit_count == @index.get().unit_count and @sizes == @index.get().sizes
-  claim if @index is :copied(index) { index.runs.size <= most_runs_to_copy }
+  claim @unit_count == @index().unit_count and @sizes == @index().sizes
+  claim if @held is :copied(index) { index.runs.size <= most_ranges_to_copy }
 
-// Each survey gets a copy of its strata, so the index is frozen, and the copies share it. But a
-// user's constant can't hold a Frozen, so an index that's small enough to copy is left as it is.
-type HeldIndex = shared(Frozen<Index>) | copied(Index)
-
-fn HeldIndex.get(self) -> read Index {
-  match self {
-    :shared(index) => index.value
+fn Strata.index(self) -> read Index {
+  match @held {
     :copied(index) => index
+    :shared(index) => index.value
   }
 }
-
-// This many are enough for any map of 100 by 100, and take about 15 us to copy.
-const most_runs_to_copy = 10_000
 
 // Units are kept as runs, so the size of a range costs no time or memory.
 type Index {
@@ -195,7 +191,7 @@ fn Strata.of(take index: Index) -> Strata {
   Strata {
     unit_count: index.unit_count,
     sizes: index.sizes,
-    index: if index.runs.size > most_runs_to_copy {
+    held: if index.runs.size > most_ranges_to_copy {
       :shared(Frozen.of(index))
     } else {
       :copied(index)
@@ -234,7 +230,7 @@ pub fn Strata.stratum_of(self, unit: Unit) -> Stratum {
   claim 0 <= result < @sizes.size
   claim every stratum: Stratum { @holds(stratum, unit) == (stratum == result) }
 
-  runs = @index.get().runs
+  runs = @index().runs
   runs[runs.partition_point(run => run.span.end <= unit)].span.stratum
 }
 
@@ -245,7 +241,7 @@ pub fn Strata.unit_at(self, stratum: Stratum, rank: Int) -> Unit {
   claim 0 <= result < @unit_count and @holds(stratum, result)
   claim @count_below(result, stratum) == rank
 
-  index = @index.get()
+  index = @index()
   own = index.runs_by_stratum[stratum]
   run = own[own.partition_point(run => run.rank <= rank) - 1]
   proof count_over(index.runs, stratum, run.span.first, run.span.first + (rank - run.rank), true)
@@ -256,12 +252,12 @@ pub fn Strata.unit_at(self, stratum: Stratum, rank: Int) -> Unit {
 
 // Whether a unit is in a stratum.
 pub spec fn Strata.holds(self, stratum: Stratum, unit: Unit) -> Bool {
-  @index.get().holds(stratum, unit)
+  @index().holds(stratum, unit)
 }
 
 // How many of a stratum's units have numbers below `end`.
 pub spec fn Strata.count_below(self, end: Int, stratum: Stratum) -> Int {
-  count_in(@index.get().runs, end, stratum)
+  count_in(@index().runs, end, stratum)
 }
 
 spec fn Index.holds(self, stratum: Stratum, unit: Unit) -> Bool { runs_hold(@runs, stratum, unit) }

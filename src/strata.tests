@@ -50,10 +50,10 @@ test "a list is refused for a unit that's in no stratum or not in the layout" {
 }
 
 test "strata are the same whether they're shared or copied" {
-  count = Size(most_runs_to_copy + each(0, 1))
+  count = Size(most_ranges_to_copy + each(0, 1))
   by_unit = List.filled_by(count, unit => unit % 2)
   strata = Strata.from_list(Layout.line(count), 2, by_unit)
-  expect (strata.index is :copied(_)) == (count <= most_runs_to_copy)
+  expect (strata.held is :copied(_)) == (count <= most_ranges_to_copy)
   expect strata.as_list() == by_unit and strata.sizes == [count - count / 2, count / 2]
   for unit in 0..count { expect strata.unit_at(unit % 2, unit / 2) == unit }
 }
