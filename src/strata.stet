@@ -1,6 +1,6 @@
 // Which stratum each unit of a layout is in.
 
-part proofs/runs
+part proofs/ranges
 
 import ./layout { Layout, Unit }
 import ./sharing { Held, most_ranges_to_copy }
@@ -8,11 +8,12 @@ import ./sharing { Held, most_ranges_to_copy }
 // Strata are numbered from 0.
 pub type Stratum = Int
 
-// The units from `first` up to but not including `end`, which are all in one stratum.
-type Span { first: Unit, end: Size, stratum: Stratum }
+// The units from `first` up to but not including `end`, which are all in one stratum. A caller
+// lists a range by its last unit instead.
+type Range { first: Unit, end: Size, stratum: Stratum }
 
-// A span, and how many of its stratum's units come before it.
-type Run { span: Span, rank: Size }
+// A range, and how many of its stratum's units come before it.
+type RankedRange { range: Range, rank: Size }
 
 // The public fields repeat the index's, since a caller can't read a field from inside `held`. The
 // index needs its own, which are running totals while it's built.
@@ -22,7 +23,7 @@ pub type Strata {
   held: Held<Index, Index>,
 }
   claim @unit_count == @index().unit_count and @sizes == @index().sizes
-  claim if @held is :copied(index) { index.runs.size <= most_ranges_to_copy }
+  claim if @held is :copied(index) { index.ranges.size <= most_ranges_to_copy }
 
 fn Strata.index(self) -> read Index {
   match @held {
@@ -31,23 +32,23 @@ fn Strata.index(self) -> read Index {
   }
 }
 
-// Units are kept as runs, so the size of a range costs no time or memory.
+// Units are kept as ranges, whose sizes cost no time or memory.
 type Index {
   unit_count: Size,
   sizes: List<Size>,
-  runs: List<Run>,  // These are in the order of their units.
-  runs_by_stratum: List<List<Run>>,
+  ranges: List<RankedRange>,  // These are in the order of their units.
+  ranges_by_stratum: List<List<RankedRange>>,
 }
-  claim @runs_by_stratum.size == @sizes.size and @sizes.sum() == @unit_count
-  claim are_end_to_end(@runs, @unit_count)
-  claim every run in @runs { 0 <= run.span.stratum < @sizes.size }
-  claim every stratum, own in @runs_by_stratum {
+  claim @ranges_by_stratum.size == @sizes.size and @sizes.sum() == @unit_count
+  claim are_end_to_end(@ranges, @unit_count)
+  claim every ranked in @ranges { 0 <= ranked.range.stratum < @sizes.size }
+  claim every stratum, own in @ranges_by_stratum {
     are_ranked(own, @sizes[stratum])
-      and every run in own { run.span.stratum == stratum and @runs.has(run) }
+      and every ranked in own { ranked.range.stratum == stratum and @ranges.has(ranked) }
   }
-  claim every stratum, size in @sizes { size == count_in(@runs, @unit_count, stratum) }
-  claim every run in @runs {
-    run.rank == count_in(@runs, run.span.first, run.span.stratum)
+  claim every stratum, size in @sizes { size == count_in(@ranges, @unit_count, stratum) }
+  claim every ranked in @ranges {
+    ranked.rank == count_in(@ranges, ranked.range.first, ranked.range.stratum)
   }
 
 pub type StrataError = in_no_stratum(Unit) | covered_twice(Unit) | not_in_layout(Unit)
@@ -129,56 +130,56 @@ pub fn Strata.from_ranges(layout: Layout, ranges: [List<(Unit, Unit)>]) -> Strat
     }
   }
 
-  var spans = spans_of(layout, ranges)
-  spans.sort_by_int(span => span.first)
+  var in_order = ranges_of(layout, ranges)
+  in_order.sort_by_int(range => range.first)
 
   var index = Index.empty(ranges.size)
-  for at, span in spans {
+  for at, range in in_order {
     invariant every unit: Unit {
-      times_in(spans[..at], unit) == if 0 <= unit < index.unit_count { 1 } else { 0 }
+      times_in(in_order[..at], unit) == if 0 <= unit < index.unit_count { 1 } else { 0 }
     }
 
-    if span.first > index.unit_count { fail :in_no_stratum(index.unit_count) }
-    if span.first < index.unit_count { fail :covered_twice(span.first) }
-    index.extend_to(span.end, span.stratum)
+    if range.first > index.unit_count { fail :in_no_stratum(index.unit_count) }
+    if range.first < index.unit_count { fail :covered_twice(range.first) }
+    index.extend_to(range.end, range.stratum)
   }
 
   check_unit_count(layout, index.unit_count)
   Strata.of(index)
 }
 
-// Makes a span of each range that has any units.
-fn spans_of(layout: Layout, ranges: [List<(Unit, Unit)>]) -> List<Span> fails StrataError {
+// Makes a Range of each one that's listed and has any units.
+fn ranges_of(layout: Layout, listed: [List<(Unit, Unit)>]) -> List<Range> fails StrataError {
   claim if succeeds {
-    every span in result { span.is_from(ranges, layout) }
+    every range in result { range.is_from(listed, layout) }
   }
 
   claim if succeeds {
-    every unit: Unit { times_in(result, unit) == times_covered(ranges, unit) }
+    every unit: Unit { times_in(result, unit) == times_covered(listed, unit) }
   }
 
   claim if fails StrataError(error) {
-    error is :not_in_layout(unit) and not layout.has(unit) and times_covered(ranges, unit) >= 1
+    error is :not_in_layout(unit) and not layout.has(unit) and times_covered(listed, unit) >= 1
   }
 
-  var spans = List<Span>()
-  for stratum, own in ranges {
-    invariant every span in spans { span.is_from(ranges, layout) }
+  var ranges = List<Range>()
+  for stratum, own in listed {
+    invariant every range in ranges { range.is_from(listed, layout) }
 
     for at, (first, last) in own {
       invariant every unit: Unit {
-        times_in(spans, unit)
-          == times_covered(ranges[..stratum], unit) + times_listed(own[..at], unit)
+        times_in(ranges, unit)
+          == times_covered(listed[..stratum], unit) + times_listed(own[..at], unit)
       }
 
       if last < first { continue }
       if not layout.has(first) { fail :not_in_layout(first) }
       if not layout.has(last) { fail :not_in_layout(layout.unit_count) }
-      spans.push(Span { first, end: last + 1, stratum })
+      ranges.push(Range { first, end: last + 1, stratum })
     }
   }
 
-  spans
+  ranges
 }
 
 // Fails unless the units below `covered` are just those of the layout.
@@ -191,7 +192,7 @@ fn Strata.of(take index: Index) -> Strata {
   Strata {
     unit_count: index.unit_count,
     sizes: index.sizes,
-    held: if index.runs.size > most_ranges_to_copy {
+    held: if index.ranges.size > most_ranges_to_copy {
       :shared(Frozen.of(index))
     } else {
       :copied(index)
@@ -201,7 +202,12 @@ fn Strata.of(take index: Index) -> Strata {
 
 fn Index.empty(count: Size) -> Index {
   sizes = List.filled(count, Size(0))
-  Index { unit_count: 0, sizes, runs: [], runs_by_stratum: List.filled(count, List<Run>()) }
+  Index {
+    unit_count: 0,
+    sizes,
+    ranges: [],
+    ranges_by_stratum: List.filled(count, List<RankedRange>()),
+  }
 }
 
 // Puts the next units, up to but not including `end`, in a stratum.
@@ -216,10 +222,10 @@ fn Index.extend_to(edit self, end: Size, stratum: Stratum) {
     }
   }
 
-  run = Run { span: Span { first: @unit_count, end, stratum }, rank: @sizes[stratum] }
-  proof counts_after(@runs, run)
-  @runs.push(run)
-  @runs_by_stratum[stratum].push(run)
+  ranked = RankedRange { range: Range { first: @unit_count, end, stratum }, rank: @sizes[stratum] }
+  proof counts_after(@ranges, ranked)
+  @ranges.push(ranked)
+  @ranges_by_stratum[stratum].push(ranked)
   @sizes[stratum] += end - @unit_count
   @unit_count = end
 }
@@ -230,8 +236,8 @@ pub fn Strata.stratum_of(self, unit: Unit) -> Stratum {
   claim 0 <= result < @sizes.size
   claim every stratum: Stratum { @holds(stratum, unit) == (stratum == result) }
 
-  runs = @index().runs
-  runs[runs.partition_point(run => run.span.end <= unit)].span.stratum
+  ranges = @index().ranges
+  ranges[ranges.partition_point(ranked => ranked.range.end <= unit)].range.stratum
 }
 
 // Counts through a stratum's units from 0, in the order of their numbers.
@@ -242,10 +248,11 @@ pub fn Strata.unit_at(self, stratum: Stratum, rank: Int) -> Unit {
   claim @count_below(result, stratum) == rank
 
   index = @index()
-  own = index.runs_by_stratum[stratum]
-  run = own[own.partition_point(run => run.rank <= rank) - 1]
-  proof count_over(index.runs, stratum, run.span.first, run.span.first + (rank - run.rank), true)
-  run.span.first + (rank - run.rank)
+  own = index.ranges_by_stratum[stratum]
+  ranked = own[own.partition_point(ranked => ranked.rank <= rank) - 1]
+  unit = ranked.range.first + (rank - ranked.rank)
+  proof count_over(index.ranges, stratum, ranked.range.first, unit, true)
+  unit
 }
 
 // The claims above are written in terms of these definitions.
@@ -257,19 +264,21 @@ pub spec fn Strata.holds(self, stratum: Stratum, unit: Unit) -> Bool {
 
 // How many of a stratum's units have numbers below `end`.
 pub spec fn Strata.count_below(self, end: Int, stratum: Stratum) -> Int {
-  count_in(@index().runs, end, stratum)
+  count_in(@index().ranges, end, stratum)
 }
 
-spec fn Index.holds(self, stratum: Stratum, unit: Unit) -> Bool { runs_hold(@runs, stratum, unit) }
+spec fn Index.holds(self, stratum: Stratum, unit: Unit) -> Bool {
+  ranges_hold(@ranges, stratum, unit)
+}
 
-spec fn times_covered(ranges: [List<(Unit, Unit)>], unit: Unit) -> Int {
-  ranges.sum(own => times_listed(own, unit))
+spec fn times_covered(listed: [List<(Unit, Unit)>], unit: Unit) -> Int {
+  listed.sum(own => times_listed(own, unit))
 }
 
 spec fn times_listed(own: [(Unit, Unit)], unit: Unit) -> Int {
   own.count(range => range.0 <= unit <= range.1)
 }
 
-spec fn is_listed(ranges: [List<(Unit, Unit)>], stratum: Stratum, unit: Unit) -> Bool {
-  0 <= stratum < ranges.size and any range in ranges[stratum] { range.0 <= unit <= range.1 }
+spec fn is_listed(listed: [List<(Unit, Unit)>], stratum: Stratum, unit: Unit) -> Bool {
+  0 <= stratum < listed.size and any range in listed[stratum] { range.0 <= unit <= range.1 }
 }
