@@ -238,14 +238,18 @@ pub fn Survey.value_of(self, unit: Unit) -> F64? {
 }
 
 // Whether a unit has been measured, and met the threshold. One that's cut off may still be a hit.
-pub fn Survey.is_hit(self, unit: Unit) -> Bool { is_hit_in(@statuses, unit, @plan.threshold) }
+pub fn Survey.is_hit(self, unit: Unit) -> Bool {
+  claim result == (@value_of(unit) is some(value) and value >= @plan.threshold)
+
+  is_hit_in(@statuses, unit, @plan.threshold)
+}
 
 // `follow` asks this while a survey's claims don't hold, so it can't be a method.
 fn is_hit_in(statuses: Map<Unit, Status>, unit: Unit, threshold: F64) -> Bool {
   statuses.get(unit) is some(:measured(value)) and meets(value, threshold)
 }
 
-// The claims on `record` and `correct` write this test out, so that they'd catch a slip in it.
+// The claims write this test out for themselves, so that they'd catch a slip in it.
 fn meets(value: F64, threshold: F64) -> Bool { value >= threshold }
 
 // The claims above are written in terms of these definitions.
