@@ -1,8 +1,10 @@
 # patchy
-A Stet package that estimates the total of something rare and patchy, such as orchids in a meadow, corroded panels or corrupted records. It draws a random starting sample. Then it asks you to measure the neighbors of every *hit*, which is a unit that meets your threshold, until each patch is enclosed. Big patches are easier to hit, so each is weighted by the inverse of its chance, which keeps the total unbiased. This is adaptive cluster sampling with the Horvitz-Thompson estimator (Thompson, 1990), with or without strata (Thompson, 1991).
+This Stet package estimates the total of something rare and patchy, such as orchids in a meadow, corroded panels or corrupted records, without measuring everything.
 
-## Start here
-Add this folder to your project with `stet add PATH local/patchy`.
+You divide the ground into *units*, such as plots or records. A survey draws a random starting sample of them, and asks you to measure each. A unit that meets your threshold is a *hit*, and the survey asks for its neighbors too, until each *patch* of hits is enclosed. Big patches are easier to hit, so they're given less weight, which keeps the total unbiased. This is adaptive cluster sampling with the Horvitz-Thompson estimator (Thompson, 1990 and 1991).
+
+## Run a survey
+In an empty folder, make a project with `stet new . tool empty`, and add this package with `stet add PATH local/patchy`. Save this program as src/main.stet, and run it with `stet run src/main.stet`.
 
 ```stet
 import local/patchy { Layout, Plan, Survey }
@@ -24,33 +26,53 @@ fn main() {
 }
 ```
 
-demo/main.stet surveys a meadow, and draws a map of the plots that it visited. Build it with `stet build demo/main.stet -o tmp/demo`. `tmp/demo 41` uses a seed that runs out of budget, and `tmp/demo` ends with:
+It prints the estimated total and its standard error:
+
+    2831 ± 492
+
+This package's own folder has a demo, `stet run demo/main.stet`, which surveys a meadow and draws a map of it. It ends with:
 
     Visited 80 of 288 plots, starting with those in brackets.
     About 143 orchids, with a standard error of 39.
     The meadow really has 123.
 
-## Calls
-Units are numbered from 0, and a value is any finite F64.
+### Describe the units
+Units are numbered from 0, and a layout says which are neighbors.
 
-| Call | What it does |
-|-|-|
-| `Layout.line(count, reach = 1)` | Units in a row. Those at most `reach` apart are neighbors. |
-| `Layout.grid(columns, rows, contact = :sides)` | Cells numbered `row * columns + column`. `:sides_or_corners` adds the diagonals. |
-| `Layout.from_pairs(count, pairs)` | Any layout, from its pairs of neighbors. |
-| `Layout.from_lists(neighbors)` | Any layout, from each unit's list of neighbors. The lists have to be mutual. |
-| `Plan { threshold, budget }` | A hit has a value of at least `threshold`. The optional `budget` is the most units to request, counting the starting sample, which it has to cover. |
-| `Survey.draw(layout, size, plan, random_below)` | Draws `size` different units: at least 2, or else the whole population. `random_below(n)` gives a fair number from 0 to n - 1. |
-| `Survey.from_sample(layout, units, plan)` | Starts from a simple random sample that you drew earlier. |
-| `survey.run(measure)` | Calls `measure` on each unit that's needed, the starting sample first. If that fails, so does `run`, and the unit is awaited until you `record` it. |
-| `survey.request()`, `survey.record(unit, value)` | Do the same a step at a time. Several units can be out at once, and come back in any order. |
-| `survey.correct(unit, value)` | Replaces a value that was mistyped. Recording a unit twice is refused. |
-| `survey.awaited()`, `value_of(unit)`, `is_hit(unit)` | Say what's still out, in the order of the requests, and what came back. |
-| `survey.raise_budget_to(budget)` | Lets a survey that ran out go on. |
-| `survey.outcome()` | Gives `:complete` with the `total`, `standard_error` and `clusters`, or `:incomplete` with the `unmeasured` units and a `provisional` estimate. If a figure overflows an F64, a complete result fails, and an incomplete one has no provisional estimate. |
+- `Layout.line(count, reach = 1)` puts them in a row, where those at most `reach` apart are neighbors.
+- `Layout.grid(columns, rows, contact = :sides)` numbers its cells `row * columns + column`. Pass `:sides_or_corners` to add the diagonals.
+- `Layout.from_pairs(count, pairs)` makes any layout from its pairs of neighbors.
+- `Layout.from_lists(neighbors)` takes each unit's list of neighbors. The lists have to be mutual.
 
-## Strata
-If some ground is likelier to have finds, split the units into strata and sample each at its own rate. Patches are still followed across the boundaries, and you get a figure for the whole and for each stratum.
+### Start
+A `Plan` has a `threshold`, which is the least value of a hit. Its optional `budget` is the most units to request, and has to cover the starting sample.
+
+`Survey.draw(layout, size, plan, random_below)` draws at least 2 different units, or else the whole population. Your `random_below(n)` has to give a fair number from 0 to n - 1. If you already have a simple random sample, use `Survey.from_sample(layout, units, plan)`. A bad layout, plan or random number is refused with a reason.
+
+### Measure
+`survey.run(measure)` calls your function on each unit that's needed, beginning with the starting sample. A value is any finite F64.
+
+To go a step at a time, call `request()` for the next unit, and `record(unit, value)` once it's measured. Several units can be out at once, and come back in any order. `awaited()` lists them in the order of their requests, and `value_of(unit)` and `is_hit(unit)` say what came back.
+
+If your function fails or gives a value that isn't finite, `run` fails. **Calling `run` again doesn't retry that unit.** It stays awaited until you `record` its value.
+
+### Read the result
+`survey.outcome()` gives one of two cases.
+
+- `:complete` has the `total`, its `standard_error` and the `clusters` that were counted. A cluster is a patch, or a starting unit that isn't a hit.
+- `:incomplete` lists the `unmeasured` units. Once the starting sample is measured, it also has a `provisional` estimate, which may be biased either way.
+
+If the budget ran out, call `raise_budget_to(budget)` and go on. Drawing again until a survey completes is biased, since it favors samples that miss the big patches.
+
+A result of 0 ± 0 doesn't show that there's nothing to find, since you get it whenever every starting unit is 0. The standard error is also rough when only a few patches were hit.
+
+## Correct a value
+Recording a unit twice is refused. To mend a slip, call `survey.correct(unit, value)` at any point, and then run the survey again, since there may be more to measure. A correction uses none of your budget. You can make any number, in any order, and the finished survey gives the clusters and figures that it would have had with no slip.
+
+If a unit stops being a hit, others may be *cut off*. A unit is cut off when it isn't a starting unit, and no chain of hits leads from the starting sample to one of its neighbors. It then isn't requested or counted, even if it's a hit, since that would bias the total. If it was already requested, it stays charged to your budget, and you can still record or correct its value. If something leads to it again, it counts as any other unit does.
+
+## Use strata
+If some ground is likelier to have finds, split the units into *strata* and sample each at its own rate. Patches are still followed across the boundaries.
 
 ```stet
 import local/patchy { Layout, Plan, Strata, StratifiedSurvey }
@@ -78,112 +100,60 @@ fn main() {
 }
 ```
 
-That prints:
+It prints:
 
     all: 582 ± 110
     wet: 473 ± 75
     dry: 109 ± 78
 
-Strata are numbered from 0, and work with any layout. One needn't be connected, and may be empty.
+Strata are numbered from 0, and work with any layout. One needn't be connected, and may be empty, which gives it a figure of 0 ± 0. `Strata.from_ranges` takes each stratum's ranges, which include both ends, and `Strata.from_list(layout, count, by_unit)` takes each unit's stratum. You can read them back by `sizes` and `stratum_of(unit)`.
 
-| Call | What it does |
-|-|-|
-| `Strata.from_ranges(layout, ranges)` | Takes each stratum's ranges, in any order. A range is `(first, last)`, and includes both. |
-| `Strata.from_list(layout, count, by_unit)` | Takes the number of strata, and each unit's stratum. Both calls refuse a unit that's in no stratum, is covered twice or isn't in the layout, and name it. |
-| `strata.sizes`, `strata.stratum_of(unit)` | Say how many units each stratum has, and where a unit is. |
-| `StratifiedSurvey.draw(layout, strata, sizes, plan, random_below)` | Draws a simple random sample from each stratum, with one size for each: at least 2, or else all of its units. A refusal names the stratum. The plan's budget is for the whole survey. |
-| `StratifiedSurvey.from_sample(layout, strata, units, plan)` | Starts from such a sample that you drew earlier. |
-| `run`, `request`, `record`, `correct`, `awaited`, `value_of`, `is_hit`, `raise_budget_to` | Work as on a `Survey`. Its fields are the methods `plan()`, `starting_sample()` and `request_count()` here. |
-| `survey.outcome()` | Works as on a `Survey`, but an estimate has `whole`, `strata` and `clusters`. The whole and each stratum get a `Figure`, with a `total`, a `standard_error` and `is_fallback`. |
+A `StratifiedSurvey` has the same calls as a `Survey`, with these differences:
 
-A stratum's figure counts only its own units' values, wherever their patch was entered. The strata's totals add up to the whole, apart from rounding, and an empty stratum gives 0 ± 0.
+- `draw` and `from_sample` take the strata after the layout. Each stratum has its own sample of at least 2 units, or else all of them, but they share one budget.
+- The fields `plan`, `starting_sample` and `request_count` are methods.
+- An estimate has a `Figure` for the `whole`, and one for each of the `strata`. A stratum's figure counts only its own units' values, so the totals add up to the whole, apart from rounding.
 
-### A fallback
-A standard error is the root of an estimated variance. That estimate is right on average, but once patches cross boundaries it can come out negative for a particular sample. The figure then has `is_fallback` set, and its standard error leaves out the terms for pairs of different clusters. It's the root of the sum, over the clusters, of the chance of being missed times the square of the weighted total.
-
-The total is unaffected, and there's nothing to redo. Treat a fallback as rough, and say that it's one when you report it. It tends to be too large, and can be far too large where many units have similar values other than 0. The whole and each stratum are marked separately. A variance that's negative only by rounding gives a standard error of 0, and isn't a fallback.
-
-## Correcting a value
-You can correct a recorded value at any point, with or without strata, and as often as you like. That isn't a request, and uses none of your budget.
-
-```stet
-import local/patchy { Layout, Plan, Survey }
-
-fn report(survey: Survey) {
-  :complete(found) = survey.outcome() else return Console.print("There's more to measure.")
-  Console.print("{found.total.to_fixed(2)} ± {found.standard_error.to_fixed(2)}")
-}
-
-fn main() {
-  sheet = [0.0, 0.0, 0.0, 60.0, 4.0, 0.0, 0.0, 0.0, 0.0, 0.0]  // The 60 should be a 6.
-  var survey = Survey.from_sample(Layout.line(10), [0, 3, 7], Plan { threshold: 1.0 })
-  survey.run(unit => sheet[unit])
-  report(survey)  // 120.00 ± 81.98
-
-  survey.correct(3, 6.0)
-  survey.run(unit => sheet[unit])  // A correction can leave more to measure.
-  report(survey)  // 18.75 ± 12.81
-}
-```
-
-A correction is refused only if the unit has no value (`:not_recorded`) or the new one isn't finite (`:not_finite`). That `CorrectionError` names the unit, and changes nothing.
-
-If the unit becomes a hit, its neighbors are needed, so a complete survey may be incomplete again. If it stops being a hit, other units may be *cut off*. A unit is cut off when it isn't a starting unit, and no chain of hits leads from the starting sample to one of its neighbors. If unit 3 above was really 0, correcting it would cut off units 2, 4 and 5, and give 0 ± 0.
-
-- A unit that's cut off is in no cluster or figure, even if it's a hit, since counting it would bias the total. It isn't requested, causes no request, and never makes a result incomplete.
-- It keeps any value that it has, which you can still correct, and is still a hit if that meets the threshold. It stays charged to your budget if it was requested. If it's out, it stays awaited, and you can record it.
-- If a later value or correction leads to it again, it counts as any other unit does, and isn't requested a second time.
-
-So make your corrections in any order, and go on with the same survey. Once the values are right and it's complete, you get the clusters and figures that you'd have had with no slip.
-
-## Time and memory
-- **Memory** depends on the units that a survey *needs*, which are the starting sample and every neighbor of a hit, and not on the size of the population. It also keeps those that were requested and then cut off. A complete survey requests all that it needs, and two million take about a second and 150 to 300 MB.
-- **A budget limits the measuring, and not the memory,** since an incomplete result lists every unit that's needed. On a line with a `reach` of 5 million, one hit needs up to 10 million units, and takes about 550 MB even with a budget of 10.
-- **Time** grows with the number of hits times the neighbors that each has. 10,000 hits with a `reach` of 10,000 take 1 to 2 s, and 40,000 with a `reach` of 40,000 take about 25 s. For a long reach, group the records into blocks, and make each block a unit.
-- **A correction** that stops a unit from being a hit follows every patch again, which takes about 0.4 s for two million units. One that makes a hit looks through its neighbors, and through any patch that it leads back to. Any other is a few lookups.
-- **`awaited()`** takes time only for the units that are out, so you can call it at every step.
-- **Surveys share a large layout or strata,** so make those once. 5000 surveys of 500 units take about 0.25 s on a layout of two million pairs, and about a second with strata of a million ranges. A layout of up to 20,000 pairs, or strata of up to 10,000 ranges, is copied instead, which takes up to about 15 µs and 640 KB. In a list, each stretch of units in one stratum is a range. Only those that are copied, and lines and grids of any size, can be kept in a `const`.
-- **Strata** cost time and memory for each range, whatever its size. 10,000 strata with 200,000 starting units and a patch across every boundary take about 0.3 s. Time grows as the square of the number of differently shaped clusters that reach into any one stratum, where a shape is the number of units in each stratum. 20,000 take about 2.5 s, as when one stratum lies between 10,000 others and a patch crosses each boundary.
-
-## Reading the result
-- A provisional estimate may be biased either way. Raise the budget and finish the survey. Drawing again until one completes is biased too, since it favors samples that miss the big patches.
-- If every starting unit is 0, the result is 0 ± 0. That doesn't show that there's nothing to find. The standard error is also rough when only a few patches were hit.
-- A standard error that's tiny beside the total may be mostly rounding, and may even show as 0. That starts at about 1e-7 of the total, or 1e-5 with a patch of a million units.
+When patches cross boundaries, a figure's estimated variance can be negative. That figure has `is_fallback` set, and its standard error leaves out the terms for pairs of different clusters. The total is unaffected, and there's nothing to redo, but say that it's a fallback when you report it. It tends to be too large, and can be far too large where many units have similar values other than 0.
 
 ## What's proved
-The proofs cover which units are requested, which values are kept and which clusters are found. The totals and standard errors are only tested.
+The proofs cover which units are requested, which values are kept and which clusters are found, with or without strata. **The totals and standard errors are only tested.**
 
-- **Layouts.** Neighbors are always mutual. A line, a grid, and a layout from pairs or lists have just the neighbors that you described. One is refused only for a unit that doesn't exist, a one-way list or more than 2^56 cells.
-- **Starting.** `from_sample` succeeds exactly when the sample's units are different and in the layout, there are at least 2 or else all of them, the budget covers them, and the threshold is a number. `draw` judges a plan the same way, before it asks for any random number, and starts from as many different units as you asked for.
-- **Requests.** No unit is requested twice, and the requests never exceed the budget. The starting sample comes first, and any other unit is the neighbor of a hit that isn't cut off when it's requested. So a unit that's cut off is never requested. `request` gives none exactly when the budget is spent or every unit that's needed so far has been requested.
-- **Values.** `record` accepts exactly a finite value for an awaited unit, and only `correct` ever changes that value. The unit is then a hit exactly if it meets the threshold. Raising the budget never lowers it, and changes nothing else.
-- **Corrections.** `correct` accepts exactly a finite value for a recorded unit. The unit then has that value, and is a hit exactly if it meets the threshold. No other value changes, and nor do the requests or the budget. A refusal names the unit and changes nothing, and a correction to the same value changes nothing. After any corrections, the units that are needed are exactly those that aren't cut off, and the other rules here still hold.
-- **What's out.** `awaited` lists each unit that was requested and has no value, once, even if it's cut off.
-- **`run`** measures each unit that it requests once, and records that answer for that unit. Unless your measuring fails or gives a value that isn't finite, it stops only when `request` would give none.
-- **Results.** `outcome` gives an incomplete result exactly when a unit that isn't cut off hasn't been measured. It lists just those units. It has a provisional estimate once the starting sample is measured, unless the arithmetic reports an overflow.
-- **Clusters.** Every starting unit, and every hit that isn't cut off, is in exactly one of an estimate's clusters, and no other unit is in any. So a bordering unit is in one only if it was in the starting sample. A cluster is either one starting unit below the threshold, or one whole connected patch of the hits found so far, with a starting unit in it. Its total is the sum of its values, rounded once.
-- **Ending.** `draw`, `run`, `correct` and the search for clusters always end, and never panic, with or without strata.
-- **Describing strata.** Each unit is in just the stratum that you described, and `sizes` counts them. A list or ranges are accepted exactly when they put every unit of the layout in a stratum once, and cover no other unit. A refusal names a unit that has the fault it gives.
-- **Starting with strata.** A plan is accepted exactly when the strata have as many units as the layout, each has a sample size of at least 2 or else all of its units, the budget covers their sum, and the threshold is a number. An earlier sample's units also have to be different and in the layout. `draw` judges the plan before it asks for any random number, and gives each stratum as many different starting units as you asked for. A refusal over a sample size names a stratum that has that fault.
-- **Going on with strata.** The rules above for requests, values, corrections, what's out, results and clusters hold for a `StratifiedSurvey` too. Its `run` only measures the unit that it has just requested, and records that answer for it. A cluster's units and values are split correctly among the strata.
+- **Layouts and strata** are just as you described them, and neighbors are mutual. A layout is refused only for a unit that doesn't exist, a one-way list or too many cells. Strata are refused exactly when a unit is left out, is covered twice or isn't in the layout, and the refusal names such a unit.
+- **A plan is accepted** exactly when its sample sizes and budget follow the rules above, its threshold is a number, and any strata have as many units as the layout. An earlier sample's units also have to be different and in the layout. `draw` checks the plan before it uses a random number, and draws as many different units as you asked for. A refusal over a stratum's sample size names a stratum with that fault.
+- **Requests** never repeat a unit, exceed the budget or ask for a unit that's cut off, and the starting sample comes first. They stop exactly when the budget is spent or every unit that's needed has been requested. Raising the budget never lowers it, and changes nothing else. `awaited` lists just the requested units that have no value.
+- **Values** are accepted exactly when they're finite, and are for an awaited unit in `record` or a recorded one in `correct`. The unit then has that value, and is a hit exactly if it meets the threshold. Only a correction changes a value, and it changes no other value, request or budget. A refusal changes nothing, and a refused correction names the unit.
+- **`run`** measures each unit that it requests once, and records that answer for it. It goes on until the requests stop, unless your measuring fails or gives a value that isn't finite.
+- **A result** is incomplete exactly when a unit that isn't cut off has no value, and it lists just those units. It has a provisional estimate once the starting sample is measured, unless the arithmetic reports an overflow.
+- **Clusters** hold each starting unit and each hit that isn't cut off exactly once, and no other unit. Each is one starting unit below the threshold, or a whole patch of the hits so far that has a starting unit. Its total is the sum of its values, rounded once, and it's split correctly among the strata.
+- **`draw`, `run`, `correct` and the search for clusters** always end, and never panic. For other calls, the rules hold whenever the call doesn't panic.
 
-### Where the proofs stop
-- **At your closures.** Stet proves `draw` and `run` only for the closures that this project passes them. Those in proved.stet give any series of answers, and can fail at any point. Your own closure isn't looked at, so it may still panic, never return, or give numbers that aren't fair. To have a rule proved with it, put a claim on your function that makes the call.
-- **At the figures.** Nothing about the weights, an estimated total, a standard error or a fallback is proved, for the whole or for a stratum. So it's only tested that each cluster counts once toward the total, that a stratum's figure counts just its own units' values, and that a complete survey gives figures at all.
-- **At panics.** Only the calls under Ending are proved never to panic. For the others, such as making a layout or strata, `from_sample` and `outcome`, the rules hold whenever the call doesn't panic.
-- **At time and memory.** No proof limits either, or rules out running out of memory.
+No proof limits time or memory. `draw` and `run` are proved for the closures in proved.stet, which give any series of answers and can fail at any point. Your own closure may still panic, never return or give unfair numbers. To have a rule proved with it, put a claim on your function that makes the call.
 
 ## What's only tested
-- **The arithmetic.** Over every possible starting sample of many small populations, the estimates average to the true total, and the squared standard errors to the true variance. Large cases are compared with exact fractions, and test/large.stet surveys millions of units. That an overflow is only reported for a figure that's too large is also just tested.
-- **The arithmetic with strata.** Over every possible sample of many small populations, the whole and each stratum average to their true totals. Each standard error or fallback matches the textbook's sums, whose variances average to the true ones. A single stratum gives the same sample and figures as none, and test/many_strata.stet surveys 10,000 strata.
-- **That a corrected survey gives the figures that it would have without the slip.** That's tried for any one slip in every arrangement of hits on a small grid, and for many slips that are corrected in any order, with and without strata. test/corrections.stet corrects surveys of millions of units.
-- **That a survey doesn't pay for all of a large layout or strata, and that `awaited` is quick.** test/many_surveys.stet times 5000 surveys, and keeps 30, for each way of making them. test/awaited.stet times `awaited` through a survey of 200,000 units.
-- **That the exact variance is never negative without strata,** whatever the values. That's worked out in exact integers for every population of up to 30 units, and for generated ones of up to 2^56 units, with either samples of up to 40 or clusters of up to 8 units. The rounding error is compared with exact fractions where the variance's terms cancel the most, from tiny samples to those that leave out one unit.
-- **The fairness of the draw,** over every sequence of random numbers for up to 7 units, with and without strata.
-- Which reason a `LayoutError`, a `PlanError`, a `RecordError` or a `CorrectionError` gives, that a unit stays awaited if measuring it fails, and that `awaited` is in the order of the requests.
+- **The figures are unbiased.** Over every possible sample of many small populations, the whole and each stratum average to their true totals, and their estimated variances to the true ones. Large cases are compared with exact fractions, and fallbacks with the textbook's sums. A single stratum gives the same sample and figures as none.
+- **A complete survey gives figures,** unless one overflows. Without strata, the exact variance is never negative in any population of up to 30 units, or in generated ones of up to 2^56 units with samples of up to 40 or clusters of up to 8.
+- **A corrected survey gives the figures that it would have had with no slip.** Requests, answers, corrections and budget raises in any order are also compared with a slow model.
+- **The draw is fair,** over every sequence of random numbers for up to 7 units.
+- **Other refusals give the right reason,** a unit stays awaited if its measuring fails, and `awaited` keeps its order.
+- **Large surveys are practical.** The scripts in test/ run millions of units, 10,000 strata and 5000 surveys of one layout.
 
-Surveys whose requests, answers, corrections and budget raises come in any order are also compared with a slow model, with and without strata.
+## Limits
+### Numbers
+- A layout has at most 2^56 units.
+- If a figure overflows an F64, a complete result fails, and an incomplete one has no provisional estimate.
+- A standard error below about 1e-7 of the total may be mostly rounding, and may show as 0. With a patch of a million units, that starts at 1e-5.
+- Every variance is checked as it's worked out. One that's negative only by rounding gives a standard error of 0, and the limit for that is 1e-13 of its positive terms for each unit of the largest cluster. A lower one gives a fallback. Without strata `outcome` would panic instead, but no input is known to do that.
 
-## What's checked on every call
-- Plans, neighbor lists, random numbers and values are checked as they come in, and a bad one fails with a reason.
-- Rounding can leave a variance slightly negative, and that gives a standard error of 0. One that's negative by more than rounding gives a fallback. Without strata, `outcome` would panic instead, but no input is known to do that. The limit is 1e-13 of the variance's positive terms, for each unit of the largest cluster.
+### Constants
+**A layout of over 20,000 pairs, or strata of over 10,000 ranges, can't be a `const`, and has to be made at run time.** Lists of neighbors count as their pairs, and in a list of strata, each stretch of units in one stratum is a range. Lines and grids of any size can be constants.
+
+Make a large layout or strata once, since surveys share them. 5000 surveys of 500 units take about 0.25 s with two million pairs, and about a second with a million ranges. Smaller ones are copied for each survey, which takes up to about 15 µs and 640 KB.
+
+### Time and memory
+- **`outcome` goes over the whole survey each time,** so don't call it after every unit of a large one. `awaited` only takes time for the units that are out.
+- Memory depends on the units that are needed or were requested, and not on the size of the population. Two million take about a second and 150 to 300 MB.
+- A budget doesn't limit memory, since an incomplete result lists every unit that's needed. With a `reach` of 5 million, one hit takes about 550 MB even with a budget of 10.
+- Time grows with the number of hits times the neighbors of each. 10,000 hits with a `reach` of 10,000 take 1 to 2 s, and 40,000 with a `reach` of 40,000 take about 25 s. For a long reach, group the records into blocks, and make each block a unit.
+- A correction that takes away a hit follows every patch again, in about 0.4 s for two million units. One that makes a hit looks through its neighbors and any patch that it leads back to, and any other takes a few lookups.
+- Strata cost time and memory for each range, whatever its size. 10,000 strata with 200,000 starting units and a patch across every boundary take about 0.3 s. Time grows as the square of the number of differently shaped clusters that reach into any one stratum, where a shape is the number of units in each stratum. 20,000 such clusters take about 2.5 s.
