@@ -79,6 +79,8 @@ fn follow(
     // The claims above hold of the hits so far, and of the neighbors of those that were explored.
     invariant explored <= hits.size and hits.first() == hit and spreads_from_first(layout, hits)
     invariant every unit in hits { layout.has(unit) }
+
+    // Following only adds to the queue, so no request or value is lost.
     invariant only_queues(old statuses, statuses)
     invariant every unit: Unit {
       statuses.has(unit) == ((old statuses).has(unit) or is_beside(layout, unit, hits[..explored]))
@@ -89,6 +91,7 @@ fn follow(
         == ((old cut_off_requests).has(unit) and not is_beside(layout, unit, hits[..explored]))
     }
 
+    // The walk only goes on through hits that it has taken back.
     invariant every unit: Unit {
       hits.has(unit)
         == (unit == hit
